@@ -1,0 +1,108 @@
+// The arithmetic of a formula. Each operator rounds its answer to four places, with halves going
+// away from zero, or else says why it has no answer.
+import ./number { Number, Value }
+
+pub type Unary = negate | invert | log | ln | sqrt | abs
+
+pub type Binary =
+  | add
+  | subtract
+  | multiply
+  | divide
+  | power
+  | min
+  | max
+  | decay
+  | gauss
+  | saturate
+  | below
+  | at_most
+  | above
+  | at_least
+  | equal
+  | unequal
+
+// Why a part of a formula has no value.
+pub type Reason =
+  | missing(feature: Text)
+  | division_by_zero
+  | bad_logarithm
+  | bad_root
+  | bad_scale
+  | too_large
+
+pub fn Reason.describe(self) -> Text {
+  match self {
+    :missing(feature) => "{feature} is missing"
+    :division_by_zero => "it divides by zero"
+    :bad_logarithm => "a logarithm needs a number above 0"
+    :bad_root => "it takes a root of a negative number"
+    :bad_scale => "the halfway point has to be above 0"
+    :too_large => "a value is beyond 100 billion"
+  }
+}
+
+pub type Answer = value(Value) | undefined(Reason)
+
+// A condition is 1 if it holds and 0 if it doesn't.
+pub fn truth(holds: Bool) -> Value {
+  if holds { 1 } else { 0 }
+}
+
+pub fn Unary.apply(self, x: Value) -> Answer {
+  match self {
+    :negate => in_range(-x)
+    :invert => :value(truth(x == 0))
+    :abs => in_range(Number(x).abs())
+    :log | :ln if x <= 0 => :undefined(:bad_logarithm)
+    :log => rounded(F64(x).log10())
+    :ln => rounded(F64(x).ln())
+    :sqrt if x < 0 => :undefined(:bad_root)
+    :sqrt => rounded(F64(x).sqrt())
+  }
+}
+
+pub fn Binary.apply(self, x: Value, y: Value) -> Answer {
+  match self {
+    :add => in_range(x + y)
+    :subtract => in_range(x - y)
+    :multiply => in_range(Number(x).mul(Number(y), :half_up))
+    :divide => quotient(x, y)
+    :power => power(x, y)
+    :min => :value(min(x, y))
+    :max => :value(max(x, y))
+    :decay | :gauss | :saturate if y <= 0 => :undefined(:bad_scale)
+    :decay => rounded((-F64(x) / F64(y)).exp2())
+    :gauss => rounded((-(F64(x) / F64(y)).powi(2)).exp2())
+    :saturate => quotient(x, x + y)
+    :below => :value(truth(x < y))
+    :at_most => :value(truth(x <= y))
+    :above => :value(truth(x > y))
+    :at_least => :value(truth(x >= y))
+    :equal => :value(truth(x == y))
+    :unequal => :value(truth(x != y))
+  }
+}
+
+pub fn Binary.is_comparison(self) -> Bool {
+  self is :below | :at_most | :above | :at_least | :equal | :unequal
+}
+
+fn quotient(x: Number, y: Number) -> Answer {
+  if y == 0 { return :undefined(:division_by_zero) }
+  (top, bottom) = if y < 0 { (-x, -y) } else { (x, y) }
+  in_range(Number.from_ratio(top.units, bottom.units, :half_up))
+}
+
+fn power(base: Value, exponent: Value) -> Answer {
+  if base == 0 and exponent < 0 { return :undefined(:division_by_zero) }
+  raised = F64(base).pow(F64(exponent))
+  if raised.is_nan() { :undefined(:bad_root) } else { rounded(raised) }
+}
+
+fn rounded(x: F64) -> Answer { in_range(Number.from_float(x, :half_up)) }
+
+fn in_range(answer: Number?) -> Answer {
+  if answer is some(x) and Value.of(x) is some(value) { return :value(value) }
+  :undefined(:too_large)
+}

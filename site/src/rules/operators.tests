@@ -1,0 +1,59 @@
+test "products and quotients round halves away from zero" {
+  expect Binary.multiply.apply(0.0005, 0.5) == :value(0.0003)
+  expect Binary.multiply.apply(-0.0005, 0.5) == :value(-0.0003)
+  expect Binary.multiply.apply(300_000, 300_000) == :value(90_000_000_000)
+  expect Binary.divide.apply(2, 3) == :value(0.6667)
+  expect Binary.divide.apply(2, -3) == :value(-0.6667)
+}
+
+test "each curve is a half at its halfway point" {
+  curve = each(Binary.decay, Binary.gauss, Binary.saturate)
+  expect curve.apply(30, 30) == :value(0.5)
+  expect curve.apply(30, 0) == :undefined(:bad_scale)
+}
+
+test "the curves differ past their halfway point" {
+  expect Binary.decay.apply(60, 30) == :value(0.25)
+  expect Binary.gauss.apply(60, 30) == :value(0.0625)
+  expect Binary.saturate.apply(90, 30) == :value(0.75)
+}
+
+test "functions of one number" {
+  expect Unary.log.apply(1000) == :value(3)
+  expect Unary.ln.apply(10) == :value(2.3026)
+  expect Unary.sqrt.apply(2) == :value(1.4142)
+  expect Unary.abs.apply(-2) == :value(2)
+  expect Unary.negate.apply(2) == :value(-2)
+  expect Unary.invert.apply(0.3) == :value(0)
+}
+
+test "comparisons, below, at and above the boundary" {
+  (operator, expected) = each(
+    (Binary.below, "100"),
+    (Binary.at_most, "110"),
+    (Binary.above, "001"),
+    (Binary.at_least, "011"),
+    (Binary.equal, "010"),
+    (Binary.unequal, "101"),
+  )
+  inputs: List<Value> = [1, 2, 3]
+  for i, x in inputs {
+    expect operator.apply(x, 2) == :value(truth(expected[i] == '1'))
+  }
+}
+
+test "what has no answer says why" {
+  expect Binary.divide.apply(0, 0) == :undefined(:division_by_zero)
+  expect Binary.saturate.apply(-5, 5) == :undefined(:division_by_zero)
+  expect Binary.power.apply(0, -1) == :undefined(:division_by_zero)
+  expect Binary.power.apply(-8, 0.5) == :undefined(:bad_root)
+  expect Binary.power.apply(10, 400) == :undefined(:too_large)
+  expect Binary.add.apply(number.largest, 0.0001) == :undefined(:too_large)
+  expect Unary.log.apply(0) == :undefined(:bad_logarithm)
+  expect Unary.sqrt.apply(-1) == :undefined(:bad_root)
+}
+
+test "no operator panics, or blames a feature" (unary: Unary, binary: Binary, x: Value, y: Value) {
+  expect unary.apply(x) is not :undefined(:missing(_))
+  expect binary.apply(x, y) is not :undefined(:missing(_))
+}
