@@ -1,0 +1,72 @@
+// A formula that has been read. It's a sum of terms, and each term is a tree of parts. The parts
+// are kept in one list, each after those that it uses, so one pass works them all out, and a
+// position in that list names the same part for every result.
+import ./number { Value }
+import ./operators { Binary, Unary }
+import ./tokens { Span }
+
+pub const max_parts = 400
+
+// What a part does. Each Size is the position of an earlier part.
+pub type Step =
+  | constant(Value)
+  | feature(Text)
+  | has(feature: Text)
+  | unary(Unary, Size)
+  | binary(Binary, Size, Size)
+  | fallback(preferred: Size, otherwise: Size)
+  | both(Size, Size)
+  | either(Size, Size)
+  | choice(condition: Size, if_true: Size, if_false: Size)
+
+// In the order that they're written.
+pub fn Step.inputs(self) -> List<Size> {
+  match self {
+    :constant(_) | :feature(_) | :has(_) => []
+    :unary(_, a) => [a]
+    :binary(_, a, b) | :fallback(a, b) | :both(a, b) | :either(a, b) => [a, b]
+    :choice(a, b, c) => [a, b, c]
+  }
+}
+
+pub fn Step.is_condition(self) -> Bool {
+  match self {
+    :has(_) | :both(_, _) | :either(_, _) | :unary(:invert, _) => true
+    :binary(operator, _, _) => operator.is_comparison()
+    else => false
+  }
+}
+
+// A part's span leaves out any parentheses around it, and a term's includes them.
+pub data Part { step: Step, span: Span }
+pub data Term { part: Size, is_subtracted: Bool, span: Span }
+
+pub type Formula {
+  pub readonly text: Text,
+  pub readonly parts: List<Part> = [],
+  pub readonly terms: List<Term> = [],
+}
+  claim every i in 0..@parts.size { every input in @parts[i].step.inputs() { input < i } }
+  claim every term in @terms { term.part < @parts.size }
+
+pub fn Formula.new(text: Str) -> Formula { Formula { text } }
+
+// Returns the new part's position.
+pub fn Formula.add_part(edit self, take part: Part) -> Size {
+  require part.step.inputs().all(input => input < @parts.size)
+
+  @parts.push(part)
+  @parts.size - 1
+}
+
+pub fn Formula.add_term(edit self, term: Term) {
+  require term.part < @parts.size
+
+  @terms.push(term)
+}
+
+// The text of a span on one line, without its comments.
+pub fn Formula.quote(self, span: Span) -> Text {
+  code = @text[span.start..span.end].lines().map(line => line.cut('#').0).join(" ")
+  code.words().list().join(" ")
+}
