@@ -1,0 +1,97 @@
+// Works out the value of every part of a formula for one result.
+import ./formula { Formula, Step }
+import ./number { Value }
+import ./operators { Answer, Reason, truth }
+
+// A feature that a result lacks has no entry. There's no number that stands for "missing".
+pub type Features = Map<Text, Value>
+
+// `part` is where the trouble began. The parts that needed it pass the same fault on.
+pub data Fault { part: Size, reason: Reason }
+
+pub type Outcome = value(Value) | failed(Fault)
+
+// Each outcome follows from the result's features and from the outcomes of the part's own inputs.
+pub spec fn is_worked_out(formula: Formula, features: Features, outcomes: [Outcome]) -> Bool {
+  outcomes.size == formula.parts.size and every i in 0..outcomes.size {
+    outcomes[i] == outcome_of(formula.parts[i].step, i, outcomes, features)
+  }
+}
+
+// Both branches of a condition are worked out, and the one that isn't taken is then ignored.
+pub fn work_out(formula: Formula, features: Features) -> List<Outcome> {
+  claim is_worked_out(formula, features, result)
+
+  var outcomes = List<Outcome>()
+  for i, part in formula.parts {
+    outcomes.push(outcome_of(part.step, i, outcomes, features))
+  }
+
+  outcomes
+}
+
+pub fn outcome_of(step: Step, part: Size, earlier: [Outcome], features: Features) -> Outcome {
+  match step {
+    :constant(value) => :value(value)
+    :feature(name) => match features.get(name) {
+      some(value) => :value(value)
+      none => :failed(Fault { part, reason: :missing(name) })
+    }
+    :has(name) => :value(truth(features.has(name)))
+    :unary(operator, a) => match earlier[a] {
+      :value(x) => blame(part, operator.apply(x))
+      :failed(fault) => :failed(fault)
+    }
+    :binary(operator, a, b) => match (earlier[a], earlier[b]) {
+      (:value(x), :value(y)) => blame(part, operator.apply(x, y))
+      (:failed(fault), _) | (_, :failed(fault)) => :failed(fault)
+    }
+    :fallback(preferred, otherwise) =>
+      if earlier[preferred].is_missing() { earlier[otherwise] } else { earlier[preferred] }
+    :both(a, b) => branch(earlier[a], as_condition(earlier[b]), :value(0))
+    :either(a, b) => branch(earlier[a], :value(1), as_condition(earlier[b]))
+    :choice(condition, a, b) => branch(earlier[condition], earlier[a], earlier[b])
+  }
+}
+
+pub fn Outcome.is_missing(self) -> Bool { self is :failed(fault) and fault.reason is :missing(_) }
+
+fn blame(part: Size, answer: Answer) -> Outcome {
+  match answer {
+    :value(value) => :value(value)
+    :undefined(reason) => :failed(Fault { part, reason })
+  }
+}
+
+fn branch(condition: Outcome, if_true: Outcome, if_false: Outcome) -> Outcome {
+  :value(value) = condition else return condition
+  if value != 0 { if_true } else { if_false }
+}
+
+fn as_condition(outcome: Outcome) -> Outcome { branch(outcome, :value(1), :value(0)) }
+
+// Says of each part whether it was needed. A branch that wasn't taken isn't, and nor is a fallback
+// for a feature that was there.
+pub fn parts_in_use(formula: Formula, outcomes: [Outcome]) -> List<Bool> {
+  var is_used = List.filled(formula.parts.size, false)
+  for term in formula.terms { is_used[term.part] = true }
+  for i, part in reverse formula.parts {
+    if not is_used[i] { continue }
+    for input in inputs_in_use(part.step, outcomes) { is_used[input] = true }
+  }
+
+  is_used
+}
+
+fn inputs_in_use(step: Step, outcomes: [Outcome]) -> List<Size> {
+  match step {
+    :fallback(preferred, _) if not outcomes[preferred].is_missing() => [preferred]
+    :both(a, _) if as_condition(outcomes[a]) != :value(1) => [a]
+    :either(a, _) if outcomes[a] != :value(0) => [a]
+    :choice(condition, a, b) => match outcomes[condition] {
+      :value(value) => [condition, if value != 0 { a } else { b }]
+      :failed(_) => [condition]
+    }
+    else => step.inputs()
+  }
+}

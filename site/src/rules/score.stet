@@ -1,0 +1,52 @@
+// Adds up the terms of a formula for one result.
+import ./formula { Formula, Term }
+import ./number { Number }
+import ./outcomes { Fault, Features, Outcome, is_worked_out, work_out }
+
+// `shares` has what each term adds to the score, with its sign.
+pub type Score { pub readonly shares: List<Number>, pub readonly total: Number }
+  claim @total == @shares.sum()
+
+pub type Verdict = scored(Score) | set_aside(term: Size, fault: Fault)
+
+// All that the page shows about how one result fared. It has an outcome for each part.
+pub type Breakdown { pub readonly outcomes: List<Outcome>, pub readonly verdict: Verdict }
+
+pub fn Breakdown.new(formula: Formula, features: Features) -> Breakdown {
+  claim is_worked_out(formula, features, result.outcomes)
+  claim follows_from(result.verdict, formula.terms, result.outcomes)
+
+  worked = work_out(formula, features)
+  Breakdown { verdict: add_up(formula.terms, worked), outcomes: worked }
+}
+
+// A score has a share from every term, so none can be skipped or counted as zero. A result that's
+// set aside names a term that really failed.
+pub spec fn follows_from(verdict: Verdict, terms: [Term], worked: [Outcome]) -> Bool {
+  match verdict {
+    :scored(score) => score.shares.size == terms.size and every i in 0..terms.size {
+      worked[terms[i].part] is :value(value)
+        and score.shares[i] == (if terms[i].is_subtracted { -value } else { value })
+    }
+    :set_aside(term, fault) => term < terms.size and worked[terms[term].part] == :failed(fault)
+  }
+}
+
+fn add_up(terms: [Term], worked: [Outcome]) -> Verdict {
+  claim follows_from(result, terms, worked)
+
+  var shares = List<Number>()
+  for i, term in terms {
+    match worked[term.part] {
+      :value(value) => shares.push(if term.is_subtracted { -value } else { value })
+      :failed(fault) => return :set_aside(i, fault)
+    }
+  }
+
+  :scored(Score { total: shares.sum(), shares })
+}
+
+pub fn Breakdown.score(self) -> read Score? {
+  :scored(score) = @verdict else return none
+  score
+}
