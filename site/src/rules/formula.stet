@@ -46,7 +46,9 @@ pub type Formula {
   pub readonly parts: List<Part> = [],
   pub readonly terms: List<Term> = [],
 }
-  claim every i in 0..@parts.size { every input in @parts[i].step.inputs() { input < i } }
+  claim every i in 0..@parts.size {
+    every input in @parts[i].step.inputs() { input < i }
+  }
   claim every term in @terms { term.part < @parts.size }
 
 pub fn Formula.new(text: Str) -> Formula { Formula { text } }

@@ -1,17 +1,17 @@
 // The functions that a formula can call. The parser and the reference sheet share this table.
 import ./formula { Step }
 
-pub table Function | example: Str | meaning: Str {
-  cap | "cap(clicks, 500)" | "The first number, but no more than the second."
-  min | "min(title_match, body_match)" | "The smaller of two numbers."
-  max | "max(title_match, 0.2)" | "The larger of two numbers."
-  decay | "decay(age_days, 30)" | "Starts at 1, and halves every 30."
-  gauss | "gauss(age_days, 30)" | "Stays near 1 at first, is a half at 30, and then falls fast."
-  saturate | "saturate(clicks, 500)" | "Climbs from 0 toward 1, and is a half at 500."
-  log | "log(1 + clicks)" | "The logarithm to base 10."
-  ln | "ln(1 + clicks)" | "The natural logarithm."
-  sqrt | "sqrt(clicks)" | "The square root."
-  abs | "abs(title_match - body_match)" | "The number without its sign."
+pub table Function | example: Str                    | meaning: Str {
+  cap              | "cap(clicks, 500)"              | "The first number, but no more than the second."
+  min              | "min(title_match, body_match)"  | "The smaller of two numbers."
+  max              | "max(title_match, 0.2)"         | "The larger of two numbers."
+  decay            | "decay(age_days, 30)"           | "Starts at 1, and halves every 30."
+  gauss            | "gauss(age_days, 30)"           | "Stays near 1 at first, is a half at 30, and then falls fast."
+  saturate         | "saturate(clicks, 500)"         | "Climbs from 0 toward 1, and is a half at 500."
+  log              | "log(1 + clicks)"               | "The logarithm to base 10."
+  ln               | "ln(1 + clicks)"                | "The natural logarithm."
+  sqrt             | "sqrt(clicks)"                  | "The square root."
+  abs              | "abs(title_match - body_match)" | "The number without its sign."
 }
 
 // Returns none if that's the wrong number of arguments.

@@ -23,9 +23,7 @@ pub fn work_out(formula: Formula, features: Features) -> List<Outcome> {
   claim is_worked_out(formula, features, result)
 
   var outcomes = List<Outcome>()
-  for i, part in formula.parts {
-    outcomes.push(outcome_of(part.step, i, outcomes, features))
-  }
+  for i, part in formula.parts { outcomes.push(outcome_of(part.step, i, outcomes, features)) }
 
   outcomes
 }
@@ -46,8 +44,11 @@ pub fn outcome_of(step: Step, part: Size, earlier: [Outcome], features: Features
       (:value(x), :value(y)) => blame(part, operator.apply(x, y))
       (:failed(fault), _) | (_, :failed(fault)) => :failed(fault)
     }
-    :fallback(preferred, otherwise) =>
-      if earlier[preferred].is_missing() { earlier[otherwise] } else { earlier[preferred] }
+    :fallback(preferred, otherwise) => if earlier[preferred].is_missing() {
+      earlier[otherwise]
+    } else {
+      earlier[preferred]
+    }
     :both(a, b) => branch(earlier[a], as_condition(earlier[b]), :value(0))
     :either(a, b) => branch(earlier[a], :value(1), as_condition(earlier[b]))
     :choice(condition, a, b) => branch(earlier[condition], earlier[a], earlier[b])

@@ -202,6 +202,7 @@ fn Parser.feature_name(edit self) -> Text fails Mistake {
 // Adds a part that runs from `start` to the last token that was read.
 fn Parser.add(edit self, take step: Step, start: Size) -> Size fails Mistake {
   if @built.parts.size == max_parts { fail @mistake("A formula can have up to {max_parts} parts.") }
+
   // allow(slow-guard): a part has three inputs at most.
   @built.add_part(Part { step, span: @span_from(start) })
 }
