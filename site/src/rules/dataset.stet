@@ -1,0 +1,108 @@
+// The searches to rank, read from CSV. Its columns are search, title and grade, and then one for
+// each feature.
+import csv
+
+import ./number { Value }
+import ./outcomes { Features }
+import ./tokens
+
+// How relevant a person judged a result to be.
+pub type Grade = Int where 0 <= it <= 3
+
+pub data Result { title: Text, grade: Grade, features: Features }
+
+// The results stay in the order of their rows, which is the order that settles ties.
+pub data Search { query: Text, results: List<Result> }
+
+pub data Dataset { features: List<Text>, searches: List<Search> }
+
+pub data BadData { message: Text }
+
+const fixed_columns: List<Text> = ["search", "title", "grade"]
+
+pub const sample_csv: Str = embed "sample.csv"
+
+pub fn sample() -> Dataset {
+  read(sample_csv) catch _ { panic("a test reads the sample") }
+}
+
+pub fn read(text: Str) -> Dataset fails BadData {
+  rows = csv.rows(text, ',') catch e { fail BadData { message: "This isn't valid CSV: {e}." } }
+  if rows.size < 2 {
+    fail BadData { message: "It needs a header and at least one result." }
+  }
+
+  features = feature_names(rows[0])
+
+  var by_query = Map<Text, List<Result>>()
+  for i, row in rows[1..] {
+    found = read_result(row, features) catch e {
+      fail BadData { message: "Row {i + 2}: {e.message}" }
+    }
+
+    by_query.get_or_insert(row[0].trim(), []).push(found)
+  }
+
+  Dataset { features, searches: by_query.map((query, results) => Search { query, results }) }
+}
+
+fn feature_names(header: [Text]) -> List<Text> fails BadData {
+  columns = header.map(cell => Text(cell.trim()))
+  if columns.size <= fixed_columns.size or columns[..fixed_columns.size] != fixed_columns {
+    fail BadData { message: "The columns have to be search, title, grade, and then the features." }
+  }
+
+  names = columns[fixed_columns.size..]
+  for i, name in names {
+    if not tokens.is_name(name) {
+      fail BadData { message: "“{name}” can't be a feature's name. Use one such as title_match." }
+    }
+
+    if names[..i].has(name) { fail BadData { message: "Two columns are called {name}." } }
+  }
+
+  names
+}
+
+fn read_result(row: [Text], names: [Text]) -> Result fails BadData {
+  width = fixed_columns.size + names.size
+  if row.size != width {
+    fail BadData { message: "it needs {width} cells, and has {row.size}." }
+  }
+
+  if row[0].is_blank() or row[1].is_blank() {
+    fail BadData { message: "it needs a search and a title." }
+  }
+
+  grade = read_grade(row[2]) else fail BadData { message: "a grade has to be 0, 1, 2 or 3." }
+
+  var features = Features()
+  for i, name in names {
+    if read_feature(row[fixed_columns.size + i]) is some(value) { features[name] = value }
+  }
+
+  Result { title: row[1].trim(), grade, features }
+}
+
+fn read_grade(cell: Str) -> Grade? { Grade.of(try cell.trim().to_int()) }
+
+fn read_feature(cell: Str) -> Value? fails BadData {
+  // A blank cell is a missing feature, and no other cell is.
+  claim if cell.is_blank() { succeeds and result is none } else { fails or result is not none }
+
+  if cell.is_blank() { return none }
+  value = read_rounded(cell.trim())
+    else fail BadData { message: "“{cell}” isn't a number within 100 billion of zero." }
+  value
+}
+
+// Exported features often have more than four places.
+fn read_rounded(text: Str) -> Value? {
+  Value.of(try number.Number.from_float(try text.to_float(), :half_up))
+}
+
+// The middle value among the results that have the feature, or the higher of the middle two.
+pub fn Dataset.median(self, feature: Str) -> Value? {
+  known = @searches.flat_map(search => search.results.filter_map(it => it.features.get(feature)))
+  known.sorted().get(known.size / 2)
+}

@@ -1,0 +1,40 @@
+const header = "search,title,grade,x\n"
+
+fn complaint(text: Str) -> Text {
+  _ = read(text) catch e { return e.message }
+  "no complaint"
+}
+
+test "the sample has six searches of eight results" {
+  expect sample().searches.map(search => search.results.size) == [8, 8, 8, 8, 8, 8]
+}
+
+test "rows are grouped by search, and keep their order" {
+  found = read("{header}tea,B,1,0\njam,C,2,0\n tea ,A,3,0")
+  expect found.searches.map(search => search.query) == ["tea", "jam"]
+  expect found.searches[0].results.map(it => "{it.title}{it.grade}") == ["B1", "A3"]
+}
+
+test "a blank cell is missing, a zero isn't, and long fractions are rounded" {
+  results = read("{header}q,A,1, \nq,B,1,0\nq,C,1,0.123456").searches[0].results
+  expect results[0].features.get("x") is none
+  expect results[1].features.get("x") == 0
+  expect results[2].features.get("x") == 0.1235
+}
+
+test "the median leaves out what's missing" {
+  expect read("{header}q,A,1,9\nq,B,1,\nq,C,1,\nr,D,1,2\nr,E,1,5").median("x") == 5
+  expect read("{header}q,A,1,").median("x") is none
+}
+
+test "bad data is refused, with its row" {
+  expect complaint(header) == "It needs a header and at least one result."
+  expect complaint("a,b,c,d\nq,A,1,1").starts_with("The columns have to be")
+  expect complaint("search,title,grade,my x\nq,A,1,1").starts_with("“my x” can't be")
+  expect complaint("search,title,grade,x,x\nq,A,1,1,1") == "Two columns are called x."
+  expect complaint("{header}q,A,1,1\nq,B,1") == "Row 3: it needs 4 cells, and has 3."
+  expect complaint("{header}q,,1,1") == "Row 2: it needs a search and a title."
+  expect complaint("{header}q,A,4,1") == "Row 2: a grade has to be 0, 1, 2 or 3."
+  expect complaint("{header}q,A,1,{each("n/a", "NaN", "1e30")}").contains("isn't a number")
+  expect complaint("{header}q,\"A,1,1").starts_with("This isn't valid CSV")
+}
