@@ -1,0 +1,29 @@
+// What's in the editor. While that has a mistake, `formula` is the last text that didn't, so the
+// results stay put as someone types.
+import ./formula { Formula }
+import ./parser
+import ./tokens { Mistake }
+
+pub type Draft {
+  pub readonly text: Text,
+  pub readonly formula: Formula,
+  pub readonly mistake: Mistake? = none,
+}
+
+// Every dataset has a feature, and the first stands in until there's a formula that can be read.
+pub fn Draft.new(text: Str, features: [Text]) -> Draft {
+  simplest = parser.parse(features[0], features) catch _ { panic("a feature is a formula") }
+  var draft = Draft { text: "", formula: simplest }
+  draft.write(text, features)
+  draft
+}
+
+pub fn Draft.write(edit self, text: Str, features: [Text]) {
+  @text = text
+  @formula = parser.parse(text, features) catch mistake {
+    @mistake = mistake
+    return
+  }
+
+  @mistake = none
+}

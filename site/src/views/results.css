@@ -1,0 +1,39 @@
+ol, ul { margin: 0; padding: 0; list-style: none; }
+h2 { margin: 0.875rem 0 0.375rem; }
+
+.result {
+  position: relative;
+  display: grid;
+  grid-template-columns: 1.5rem minmax(0, 1fr) 3.75rem minmax(3.75rem, auto);
+  align-items: center;
+  gap: 0.25rem 0.625rem;
+  min-height: 3rem;
+  margin: 0 0 0.1875rem;
+  padding: 0.3125rem 0.625rem;
+  border: 1px solid var(--border);
+  border-radius: var(--radius);
+  background: var(--card);
+}
+
+@media (prefers-reduced-motion: no-preference) {
+  .sliding { transition: translate 280ms ease-out; }
+}
+
+.uncounted { background: var(--desk); }
+.uncounted .place { color: var(--muted-foreground); font-weight: 400; }
+.place { font-weight: 700; text-align: center; }
+.summary { display: grid; grid-template-columns: minmax(0, 1fr); gap: 0.25rem; }
+.title { overflow: hidden; font-size: 0.875rem; font-weight: 500; text-overflow: ellipsis; white-space: nowrap; }
+.outcome { display: grid; justify-items: end; line-height: 1.2; }
+.score { font: 600 0.875rem var(--font-mono); }
+.tie { color: var(--muted-foreground); }
+
+.grade { border-radius: 1rem; font-size: 0.6875rem; font-weight: 600; line-height: 1.25rem; text-align: center; }
+.grade-3 { background: var(--gain); color: var(--card); }
+.grade-2 { background: color-mix(in srgb, var(--gain) 14%, transparent); color: var(--gain); }
+.grade-1 { background: color-mix(in srgb, var(--foreground) 8%, transparent); }
+.grade-0 { background: color-mix(in srgb, var(--loss) 11%, transparent); color: var(--loss); }
+
+.set-aside .result { padding-block: 0.5rem; border-style: dashed; border-color: var(--loss); }
+.why { grid-column: 2 / -1; margin: 0; color: var(--muted-foreground); font-size: 0.8125rem; }
+.why code { background: color-mix(in srgb, var(--loss) 10%, transparent); color: var(--loss); }

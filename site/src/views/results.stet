@@ -1,0 +1,83 @@
+// The results of the open search, in order, and those that were set aside.
+import ../rules/dataset { Grade }
+import ../rules/quality
+import ../rules/ranking { Entry }
+import ../state/focus
+import ../state/pad
+
+pub view Results() {
+  if focus.ranked.order.is_empty() {
+    <p class="empty">"This formula can't score any of these results."</p>
+  }
+  <ol class="results" aria-label="Results for {focus.search.query}">
+    for place, entry in focus.ranked.order key entry.row { <Ranked place={place} entry={entry}/> }
+  </ol>
+  if not focus.ranked.set_aside.is_empty() {
+    <h2 class="caption">"Set aside, with no score"</h2>
+    <ul class="set-aside">
+      for row in focus.ranked.set_aside { <SetAside row={row}/> }
+    </ul>
+  }
+}
+
+view Ranked(place: Size, entry: Entry) {
+  // A row that moves is first drawn where it was, and then slides to its new place.
+  var resting_place = place
+  task slide {
+    restart on place
+
+    if @resting_place == place { return }
+    _ = await Window.next_frame()
+    _ = await Window.next_frame()
+    @resting_place = place
+  }
+
+  found = focus.search.results[entry.row]
+
+  <li
+    class="result"
+    class.sliding={@resting_place == place}
+    class.uncounted={place >= quality.depth}
+    style.translate="0 {(@resting_place - place) * 100}%"
+  >
+    <span class="place">"{place + 1}"</span>
+    <div class="summary"><span class="title">{found.title}</span></div>
+    <GradeMark grade={found.grade}/>
+    <div class="outcome">
+      <b class="score">"{entry.total}"</b>
+      if focus.ranked.is_tied(entry) {
+        <small class="tie" data-tip="Tied results keep the order that they have in the data.">
+          "tied"
+        </small>
+      }
+    </div>
+  </li>
+}
+
+view SetAside(row: Size) {
+  :set_aside(term, fault) = focus.ranked.breakdowns[row].verdict else return
+  found = focus.search.results[row]
+
+  <li class="result">
+    <span class="place">"–"</span>
+    <div class="summary"><span class="title">{found.title}</span></div>
+    <GradeMark grade={found.grade}/>
+    <p class="why">
+      <code>{pad.formula.quote(pad.formula.terms[term].span)}</code>
+      " fails, since {fault.reason.describe()}."
+    </p>
+  </li>
+}
+
+table grade_name(grade: Grade) -> Str {
+  0    => "Bad"
+  1    => "Fair"
+  2    => "Good"
+  else => "Perfect"
+}
+
+view GradeMark(grade: Grade) {
+  <span class="grade grade-{grade}" data-tip="Relevance grade {grade} of 3">
+    {grade_name(grade)}
+  </span>
+}

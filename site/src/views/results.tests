@@ -1,0 +1,67 @@
+// The figures in the page's tests were worked out from sample.csv by a separate program.
+import test_tabs { css, open_tab }
+
+with test_tabs
+
+test "the first screen ranks the first search, and judges them all" {
+  tab = open_tab("/")
+  expect tab.texts(css(".results .score"))
+    == ["7.9003", "7.3312", "6.9380", "6.5603", "6.2935", "6.1774", "5.4240"]
+  expect tab.texts(css(".results .grade"))
+    == ["Perfect", "Bad", "Bad", "Good", "Good", "Perfect", "Fair"]
+  expect tab.texts(css(".results .title"))[0] == "A sourdough starter in seven days"
+  expect tab.texts(css(".uncounted .place")) == ["6", "7"]
+  expect tab.texts(css(".quality")) == ["0.615", "0.582", "0.538", "0.789", "0.654", "0.795"]
+  expect tab.texts(css(".mean")) == ["0.662"]
+}
+
+test "a result that lacks a feature is set aside, with the term that failed" {
+  tab = open_tab("/")
+  expect tab.texts(css(".set-aside .title")) == ["Grandma Ilse's starter notes"]
+  expect tab.texts(css(".why")) == ["1.5 * decay(age_days, 90) fails, since age_days is missing."]
+
+  tab.click(css(".query", text: "aurora tonight"))
+  expect tab.count(css(".set-aside")) == 0
+  expect tab.texts(css(".results .score"))[..2] == ["8.4044", "7.6854"]
+}
+
+test "the results reorder as the formula is typed" {
+  tab = open_tab("/")
+  tab.type("Formula", "clicks")
+  expect tab.texts(css(".results .score")) == [
+    "48000.0000", "9900.0000", "5200.0000", "2100.0000", "1500.0000", "870.0000", "640.0000",
+    "310.0000",
+  ]
+  expect tab.texts(css(".mean")) == ["0.700"]
+}
+
+test "ties are marked, and keep their order whatever came before" {
+  tab = open_tab("/")
+  tab.type("Formula", each("clicks", "-clicks"))
+  tab.type("Formula", "cap(clicks, 5000)")
+  expect tab.texts(css(".results .title")).map(it => Text(it.first_bytes(4)))[..3]
+    == ["Why ", "A so", "Wild"]
+  expect tab.count(css(".tie")) == 3
+}
+
+test "a half-typed formula is explained, and the last order stays" {
+  tab = open_tab("/")
+  tab.type("Formula", "clicks")
+  tab.type("Formula", "clicks\n+ rat")
+  expect tab.has_text(
+    css("#mistake"),
+    "Line 2: There's no feature called rat. Did you mean rating?",
+  )
+  expect tab.texts(css(".results .score"))[0] == "48000.0000"
+
+  tab.type("Formula", "clicks\n+ rating")
+  expect not tab.has_text(css("#mistake"), "Line 2")
+  expect tab.texts(css(".results .score"))[0] == "48004.8000"
+}
+
+test "a formula that scores nothing says so" {
+  tab = open_tab("/")
+  tab.type("Formula", "1 / 0")
+  expect tab.is_visible("This formula can't score any of these results.")
+  expect tab.count(css(".set-aside li")) == 8 and tab.texts(css(".mean")) == ["0.000"]
+}

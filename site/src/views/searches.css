@@ -1,0 +1,39 @@
+.searches { display: grid; grid-template-columns: minmax(0, 1fr); gap: 0.75rem; container-type: inline-size; }
+
+.searches :global([role=tablist]) {
+  display: grid;
+  grid-template-columns: repeat(auto-fill, minmax(min(6.25rem, 30%), 1fr));
+  gap: 0.375rem;
+  margin: 0;
+  border: 0;
+  box-shadow: none;
+  overflow: visible;
+}
+
+.searches :global([role=tab]) {
+  display: flex;
+  flex-direction: column;
+  align-items: stretch;
+  justify-content: space-between;
+  gap: 0.25rem;
+  height: auto;
+  margin: 0;
+  padding: 0.5rem;
+  border: 1px solid var(--border);
+  border-radius: var(--radius);
+  background: var(--card);
+  box-shadow: none;
+  text-align: start;
+  white-space: normal;
+}
+
+.searches :global([role=tab][aria-selected=true]) {
+  border-color: var(--primary);
+  box-shadow: 0 0 0 1px var(--primary);
+}
+
+.searches :global([role=tabpanel]) { margin: 0; padding: 0; }
+
+.query { font-size: 0.75rem; line-height: 1.2; overflow-wrap: anywhere; }
+.figures { display: flex; flex-wrap: wrap; align-items: baseline; justify-content: space-between; }
+.quality { color: var(--foreground); font-size: 0.9375rem; }

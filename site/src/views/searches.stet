@@ -1,0 +1,25 @@
+import widgets/tabs
+
+import ../state/focus
+import ../state/pad
+import ./results { Results }
+
+pub view Searches() {
+  live indexes = List<Size>.filled_by(pad.data.searches.size, i => i)
+
+  <section class="searches">
+    <tabs.Tabs
+      id="searches"
+      aria-label="Searches"
+      items={@indexes}
+      selected={focus.search_index}
+      on.select={focus.open_search(value)}
+    >
+      view label(index) {
+        <span class="query">{pad.data.searches[index].query}</span>
+        <span class="figures"><b class="quality">"{pad.report.searches[index]}"</b></span>
+      }
+    </tabs.Tabs>
+    <tabs.Panel id="searches"><Results key={focus.search_index}/></tabs.Panel>
+  </section>
+}
