@@ -7,6 +7,8 @@
   --desk: color-mix(in srgb, var(--foreground) 3.5%, var(--background));
   --gain: light-dark(#0f7548, #55d49a);
   --loss: light-dark(#bd2a3a, #ff8b94);
+  --pick-a: light-dark(#2d4ee0, #93a9ff);
+  --pick-b: light-dark(#ad5300, #ffb55e);
   font-variant-numeric: tabular-nums;
 }
 
@@ -29,3 +31,32 @@
   letter-spacing: 0.06em;
   text-transform: uppercase;
 }
+
+.gain { color: var(--gain); }
+.loss { color: var(--loss); }
+.stale { opacity: 0.55; }
+
+/* A selected result has the same letter and color wherever it appears. */
+.pick-a { --pick: var(--pick-a); }
+.pick-b { --pick: var(--pick-b); }
+
+.letter {
+  flex: none;
+  width: 1.25rem;
+  border-radius: 50%;
+  background: var(--pick);
+  color: var(--background);
+  font: 700 0.6875rem / 1.25rem var(--font-sans);
+  text-align: center;
+  text-transform: uppercase;
+}
+
+/* So has each term. */
+.term-0 { --term: #6ea8e6; }
+.term-1 { --term: #62c6bd; }
+.term-2 { --term: #a5ce62; }
+.term-3 { --term: #f0c24f; }
+.term-4 { --term: #b99be8; }
+.term-5 { --term: #f08a86; }
+.term-6 { --term: #c9a384; }
+.term-7 { --term: #e79cd0; }

@@ -2,6 +2,7 @@ import extra/panes { Pane, Panes }
 import widgets/tooltips
 
 import ./views/editor { Editor }
+import ./views/ledger { Ledger }
 import ./views/searches { Searches }
 import ./views/top_bar { TopBar }
 
@@ -25,7 +26,7 @@ view Page() {
 }
 
 view FormulaSide() {
-  <div class="formula-side"><Editor/></div>
+  <div class="formula-side"><Editor/><Ledger/></div>
 }
 
 view ResultsSide() {

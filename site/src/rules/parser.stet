@@ -6,6 +6,10 @@ import ./number
 import ./operators { Binary }
 import ./tokens { Mistake, Span, Token }
 
+// The page draws each part inside the one that uses it, and a browser's stack limits how deeply.
+const max_height = 40
+const too_deep = "This is nested too deeply."
+
 type Parser { tokens: List<Token>, features: [Text], built: Formula, at: Size = 0 }
 
 // `features` are the names that the formula may use.
@@ -13,7 +17,7 @@ pub fn parse(text: Str, features: [Text]) -> Formula fails Mistake {
   var parser = Parser { tokens: tokens.split(text), features, built: Formula(text) }
   if parser.next().kind == :end { fail parser.mistake("Write a formula to score the results.") }
 
-  parser.terms() catch TooDeep(_) { fail parser.mistake("This is nested too deeply.") }
+  parser.terms() catch TooDeep(_) { fail parser.mistake(too_deep) }
   if parser.next().kind != :end { fail parser.mistake(advice_on_leftover(parser.next().text)) }
   parser.built
 }
@@ -203,8 +207,14 @@ fn Parser.feature_name(edit self) -> Text fails Mistake {
 fn Parser.add(edit self, take step: Step, start: Size) -> Size fails Mistake {
   if @built.parts.size == max_parts { fail @mistake("A formula can have up to {max_parts} parts.") }
 
+  if @height_of(step) > max_height { fail Mistake { span: @span_from(start), message: too_deep } }
+
   // allow(slow-guard): a part has three inputs at most.
   @built.add_part(Part { step, span: @span_from(start) })
+}
+
+fn Parser.height_of(self, step: Step) -> Int {
+  1 + (step.inputs().map(input => @height_of(@built.parts[input].step)).max() else 0)
 }
 
 fn Parser.next(self) -> read Token { @tokens[@at] }

@@ -32,6 +32,21 @@ pub spec fn follows_from(verdict: Verdict, terms: [Term], worked: [Outcome]) -> 
   }
 }
 
+// What a term adds to the score. The terms that work have a share even if another one fails.
+pub fn share_of(term: Term, worked: [Outcome]) -> Number? {
+  :value(value) = worked[term.part] else return none
+  if term.is_subtracted { -value } else { value }
+}
+
+// The shares that the page lists add up to the score that it shows.
+pub proof fn shares_reproduce_the_score(formula: Formula, features: Features) {
+  claim if Breakdown(formula, features) returns breakdown and breakdown.verdict is :scored(score) {
+    score.total == score.shares.sum() and every i in 0..score.shares.size {
+      share_of(formula.terms[i], breakdown.outcomes) == score.shares[i]
+    }
+  }
+}
+
 fn add_up(terms: [Term], worked: [Outcome]) -> Verdict {
   claim follows_from(result, terms, worked)
 

@@ -29,7 +29,10 @@ pub view Editor() {
       on.input={pad.type_text(value)}
     />
     <p id="mistake" role="status">
-      if pad.editor.mistake is some(mistake) { "Line {@marks[0].line}: {mistake.message}" }
+      if pad.editor.mistake is some(mistake) {
+        "Line {@marks[0].line}: {mistake.message}"
+        <span class="muted">" The last working formula is still in use."</span>
+      }
     </p>
   </section>
 }

@@ -23,10 +23,30 @@ h2 { margin: 0.875rem 0 0.375rem; }
 .uncounted .place { color: var(--muted-foreground); font-weight: 400; }
 .place { font-weight: 700; text-align: center; }
 .summary { display: grid; grid-template-columns: minmax(0, 1fr); gap: 0.25rem; }
-.title { overflow: hidden; font-size: 0.875rem; font-weight: 500; text-overflow: ellipsis; white-space: nowrap; }
 .outcome { display: grid; justify-items: end; line-height: 1.2; }
 .score { font: 600 0.875rem var(--font-mono); }
 .tie { color: var(--muted-foreground); }
+
+.heading { display: flex; align-items: center; gap: 0.375rem; }
+
+.title {
+  all: unset;
+  overflow: hidden;
+  font-size: 0.875rem;
+  font-weight: 500;
+  line-height: 1.25rem;
+  text-overflow: ellipsis;
+  white-space: nowrap;
+  cursor: pointer;
+}
+
+.title::after { content: ""; position: absolute; inset: 0; border-radius: var(--radius); }
+.title:focus-visible::after { outline: 2px solid var(--ring); outline-offset: 2px; }
+.result:hover { border-color: var(--input); }
+.result.selected { border-color: var(--pick-a); box-shadow: 0 0 0 1px var(--pick-a); }
+
+/* These stay above the stretched title, so that their tooltips show. */
+.grade, .tie { position: relative; cursor: help; }
 
 .grade { border-radius: 1rem; font-size: 0.6875rem; font-weight: 600; line-height: 1.25rem; text-align: center; }
 .grade-3 { background: var(--gain); color: var(--card); }
@@ -34,6 +54,7 @@ h2 { margin: 0.875rem 0 0.375rem; }
 .grade-1 { background: color-mix(in srgb, var(--foreground) 8%, transparent); }
 .grade-0 { background: color-mix(in srgb, var(--loss) 11%, transparent); color: var(--loss); }
 
-.set-aside .result { padding-block: 0.5rem; border-style: dashed; border-color: var(--loss); }
+.set-aside .result { padding-block: 0.5rem; }
+.set-aside .result:not(.selected) { border: 1px dashed var(--loss); }
 .why { grid-column: 2 / -1; margin: 0; color: var(--muted-foreground); font-size: 0.8125rem; }
 .why code { background: color-mix(in srgb, var(--loss) 10%, transparent); color: var(--loss); }

@@ -36,12 +36,13 @@ view Ranked(place: Size, entry: Entry) {
 
   <li
     class="result"
+    class.selected={focus.letter_of(entry.row) is not none}
     class.sliding={@resting_place == place}
     class.uncounted={place >= quality.depth}
     style.translate="0 {(@resting_place - place) * 100}%"
   >
     <span class="place">"{place + 1}"</span>
-    <div class="summary"><span class="title">{found.title}</span></div>
+    <div class="summary"><Title row={entry.row}/></div>
     <GradeMark grade={found.grade}/>
     <div class="outcome">
       <b class="score">"{entry.total}"</b>
@@ -58,15 +59,27 @@ view SetAside(row: Size) {
   :set_aside(term, fault) = focus.ranked.breakdowns[row].verdict else return
   found = focus.search.results[row]
 
-  <li class="result">
+  <li class="result" class.selected={focus.letter_of(row) is not none}>
     <span class="place">"–"</span>
-    <div class="summary"><span class="title">{found.title}</span></div>
+    <div class="summary"><Title row={row}/></div>
     <GradeMark grade={found.grade}/>
     <p class="why">
       <code>{pad.formula.quote(pad.formula.terms[term].span)}</code>
       " fails, since {fault.reason.describe()}."
     </p>
   </li>
+}
+
+// The style sheet stretches this button over its whole row.
+view Title(row: Size) {
+  live letter = focus.letter_of(row)
+
+  <div class="heading">
+    if @letter is some(it) { <span class="letter pick-{it.name}">{it.name}</span> }
+    <button class="plain title" aria-pressed={@letter is not none} on.click={focus.select(row)}>
+      {focus.search.results[row].title}
+    </button>
+  </div>
 }
 
 table grade_name(grade: Grade) -> Str {

@@ -1,0 +1,77 @@
+// One term of the formula, with the selected results' values written above each of its parts.
+import ../rules/formula { Formula, Step, Term }
+import ../rules/number
+import ../rules/outcomes { Outcome }
+import ../rules/tokens { Span }
+import ../state/focus
+import ../state/pad
+
+pub view Annotated(term: Term) {
+  <div class="annotated"><Pieces span={term.span} inputs={[term.part]}/></div>
+}
+
+type Piece = words(Text) | part(Size)
+
+// Splits a span into the parts that are in it, and the words and symbols around them.
+fn pieces(source: Formula, span: Span, inputs: [Size]) -> List<Piece> {
+  var found = List<Piece>(), at = span.start
+  for input in inputs {
+    inner = source.parts[input].span
+    found.push(:words(source.quote(Span { start: at, end: inner.start })))
+    found.push(:part(input))
+    at = inner.end
+  }
+
+  found.push(:words(source.quote(Span { start: at, end: span.end })))
+  found.filter(piece => piece != :words(""))
+}
+
+view Pieces(span: Span, inputs: List<Size>) {
+  <div class="pieces">
+    for i, piece in pieces(pad.formula, span, inputs) key i {
+      match piece {
+        :words(words) => <span class="words">{words}</span>
+        :part(part) => <PartBox part={part}/>
+      }
+    }
+  </div>
+}
+
+view PartBox(part: Size) {
+  step = pad.formula.parts[part].step
+  span = pad.formula.parts[part].span
+
+  if step is :constant(_) {
+    <span class="words">{pad.formula.quote(span)}</span>
+  } else {
+    <div class="part" class.feature={step is :feature(_)}>
+      <div class="values">
+        for pick in focus.picks {
+          outcome = pick.breakdown.outcomes[part]
+          <span
+            class="value pick-{pick.letter.name}"
+            class.unused={not pick.parts_in_use[part]}
+            class.failed={outcome is :failed(_)}
+            class.origin={outcome is :failed(fault) and fault.part == part}
+          >
+            {label(outcome, step, part)}
+          </span>
+        }
+      </div>
+      <Pieces span={span} inputs={step.inputs()}/>
+    </div>
+  }
+}
+
+fn label(outcome: Outcome, step: Step, part: Size) -> Text {
+  match outcome {
+    :value(value) if step.is_condition() => if value == 0 { "no (0)" } else { "yes (1)" }
+    :value(value) => number.plain(value)
+    :failed(fault) if fault.part != part => "no value"
+    :failed(fault) => match fault.reason {
+      :missing(_) => "missing"
+      :too_large => "too large"
+      else => "undefined"
+    }
+  }
+}

@@ -1,0 +1,53 @@
+// The formula worked out for the selected results, a term to a line, down to their scores.
+import ../rules/formula { Term }
+import ../rules/score
+import ../state/focus { Pick }
+import ../state/pad
+import ./annotated { Annotated }
+
+pub view Ledger() {
+  <section class="ledger" aria-label="Breakdown" class.stale={pad.editor.mistake is not none}>
+    for pick in focus.picks {
+      <h2 class="pick-{pick.letter.name}">
+        <span class="letter">{pick.letter.name}</span>
+        <span class="picked">{pick.title}</span>
+      </h2>
+    }
+    <ol>
+      for i, term in pad.formula.terms key i { <TermLine index={i} term={term}/> }
+    </ol>
+    <div class="line sum">
+      <span class="sign">"="</span>
+      <b>"Score"</b>
+      <div class="amounts">
+        for pick in focus.picks { <Total pick={pick}/> }
+      </div>
+    </div>
+  </section>
+}
+
+view TermLine(index: Size, term: Term) {
+  live has_failed = focus.picks.any(pick => pick.breakdown.outcomes[term.part] is :failed(_))
+
+  <li class="line term-{index % 8}" class.failing={@has_failed}>
+    <span class="sign">
+      if term.is_subtracted { "−" } else { "+" }
+    </span>
+    <Annotated term={term}/>
+    <div class="amounts">
+      for pick in focus.picks {
+        match score.share_of(term, pick.breakdown.outcomes) {
+          some(share) => <span class="share pick-{pick.letter.name}">"{share}"</span>
+          none => <span class="share loss">"fails"</span>
+        }
+      }
+    </div>
+  </li>
+}
+
+view Total(pick: Pick) {
+  match pick.breakdown.verdict {
+    :scored(it) => <b class="total pick-{pick.letter.name}">"{it.total}"</b>
+    :set_aside(_, _) => <b class="total loss">"none"</b>
+  }
+}

@@ -1,0 +1,54 @@
+import test_tabs { css, open_tab }
+
+with test_tabs
+
+test "the top result starts out selected, with a value above every part" {
+  tab = open_tab("/")
+  expect tab.texts(css(".picked")) == ["A sourdough starter in seven days"]
+  expect tab.texts(css(".term-3 .value")) == ["2.4", "4", "4.6813", "48001", "48000"]
+  expect tab.texts(css(".share")) == ["2.7000", "1.8400", "0.0003", "2.4000", "0.9600", "0.0000"]
+  expect tab.texts(css(".total")) == ["7.9003"]
+}
+
+test "a term that's subtracted has a negative share" {
+  tab = open_tab("/")
+  tab.click(css(".query", text: "aurora tonight"))
+  expect tab.texts(css(".total")) == ["8.4044"]
+  tab.click("AURORA TONIGHT!!! Claim your free tour")
+  expect tab.texts(css(".term-5 .value")) == ["2", "yes (1)", "0.93"]
+  expect tab.texts(css(".share")) == ["3.0000", "0.8000", "1.4885", "1.4500", "0.3200", "-2.0000"]
+  expect tab.texts(css(".total")) == ["5.0585"]
+}
+
+test "the term that fails is marked, down to the part where it began" {
+  tab = open_tab("/")
+  tab.click("Grandma Ilse's starter notes")
+  expect tab.texts(css(".failing .value")) == ["no value", "no value", "missing"]
+  expect tab.texts(css(".origin")) == ["missing"]
+  expect tab.texts(css(".share"))[1..3] == ["1.5000", "fails"]
+  expect tab.texts(css(".total")) == ["none"]
+}
+
+test "a feature that has a fallback still shows as missing" {
+  tab = open_tab("/")
+  tab.click("Rye or wheat for a sourdough starter?")
+  expect tab.texts(css(".term-4 .value")) == ["0.6", "3", "missing"]
+  expect tab.count(css(".failing")) == 0
+}
+
+test "the selection follows its result through a change of formula" {
+  tab = open_tab("/")
+  tab.type("Formula", "-(clicks / 1000) + if official then rating else 1")
+  expect tab.texts(css(".results .result:last-child.selected .score")) == ["-47.0000"]
+  expect tab.texts(css(".total")) == ["-47.0000"]
+  expect tab.texts(css(".unused")) == ["4.8"]
+}
+
+test "the deepest formula can be drawn, and one that would overflow the stack is refused" {
+  tab = open_tab("/")
+  tab.type("Formula", "")
+  tab.paste("Formula", "rating{" * 1".repeat(39)}")
+  expect tab.count(css(".value")) == 40 and tab.texts(css(".total")) == ["4.8000"]
+  tab.paste("Formula", " * 1".repeat(160))
+  expect tab.has_text(css("#mistake"), "This is nested too deeply.")
+}
