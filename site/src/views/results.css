@@ -1,10 +1,20 @@
-ol, ul { margin: 0; padding: 0; list-style: none; }
+/* The rows share their columns, so that every bar is drawn to the same width. */
+ol, ul {
+  display: grid;
+  grid-template-columns: 2rem minmax(0, 1fr) 3.75rem minmax(4.5rem, auto);
+  column-gap: 0.625rem;
+  margin: 0;
+  padding: 0;
+  list-style: none;
+}
+
 h2 { margin: 0.875rem 0 0.375rem; }
 
 .result {
   position: relative;
   display: grid;
-  grid-template-columns: 1.5rem minmax(0, 1fr) 3.75rem minmax(3.75rem, auto);
+  grid-column: 1 / -1;
+  grid-template-columns: subgrid;
   align-items: center;
   gap: 0.25rem 0.625rem;
   min-height: 3rem;

@@ -4,13 +4,18 @@ import ../rules/quality
 import ../rules/ranking { Entry }
 import ../state/focus
 import ../state/pad
+import ./bars { Bar, Scale }
 
 pub view Results() {
+  live scale = Scale(focus.ranked.breakdowns.filter_map(it => it.score()?.shares))
+
   if focus.ranked.order.is_empty() {
     <p class="empty">"This formula can't score any of these results."</p>
   }
   <ol class="results" aria-label="Results for {focus.search.query}">
-    for place, entry in focus.ranked.order key entry.row { <Ranked place={place} entry={entry}/> }
+    for place, entry in focus.ranked.order key entry.row {
+      <Ranked place={place} entry={entry} scale={@scale}/>
+    }
   </ol>
   if not focus.ranked.set_aside.is_empty() {
     <h2 class="caption">"Set aside, with no score"</h2>
@@ -20,7 +25,7 @@ pub view Results() {
   }
 }
 
-view Ranked(place: Size, entry: Entry) {
+view Ranked(place: Size, entry: Entry, scale: Scale) {
   // A row that moves is first drawn where it was, and then slides to its new place.
   var resting_place = place
   task slide {
@@ -42,7 +47,12 @@ view Ranked(place: Size, entry: Entry) {
     style.translate="0 {(@resting_place - place) * 100}%"
   >
     <span class="place">"{place + 1}"</span>
-    <div class="summary"><Title row={entry.row}/></div>
+    <div class="summary">
+      <Title row={entry.row}/>
+      if focus.ranked.breakdowns[entry.row].score() is some(score) {
+        <Bar shares={score.shares} scale={scale}/>
+      }
+    </div>
     <GradeMark grade={found.grade}/>
     <div class="outcome">
       <b class="score">"{entry.total}"</b>
