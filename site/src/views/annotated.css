@@ -30,6 +30,7 @@
   white-space: nowrap;
 }
 
+.shared { color: var(--muted-foreground); font-weight: 400; }
 .failed { color: var(--loss); font-style: italic; font-weight: 400; }
 .origin { background: color-mix(in srgb, var(--loss) 14%, transparent); font-style: normal; font-weight: 700; }
 .unused { background: none; color: var(--muted-foreground); font-weight: 400; text-decoration: line-through; }

@@ -45,22 +45,33 @@ view PartBox(part: Size) {
     <span class="words">{pad.formula.quote(span)}</span>
   } else {
     <div class="part" class.feature={step is :feature(_)}>
-      <div class="values">
-        for pick in focus.picks {
-          outcome = pick.breakdown.outcomes[part]
-          <span
-            class="value pick-{pick.letter.name}"
-            class.unused={not pick.parts_in_use[part]}
-            class.failed={outcome is :failed(_)}
-            class.origin={outcome is :failed(fault) and fault.part == part}
-          >
-            {label(outcome, step, part)}
-          </span>
-        }
-      </div>
+      <Values part={part} step={step}/>
       <Pieces span={span} inputs={step.inputs()}/>
     </div>
   }
+}
+
+// Where two results agree, one quiet value stands for both, so that the differences stand out.
+view Values(part: Size, step: Step) {
+  live agree = focus.picks is [a, b]
+    and a.breakdown.outcomes[part] == b.breakdown.outcomes[part]
+    and a.parts_in_use[part] == b.parts_in_use[part]
+
+  <div class="values">
+    for pick in focus.picks {
+      if @agree and pick.letter == :b { continue }
+      outcome = pick.breakdown.outcomes[part]
+      <span
+        class="value pick-{pick.letter.name}"
+        class.shared={@agree}
+        class.unused={not pick.parts_in_use[part]}
+        class.failed={outcome is :failed(_)}
+        class.origin={outcome is :failed(fault) and fault.part == part}
+      >
+        {label(outcome, step, part)}
+      </span>
+    }
+  </div>
 }
 
 fn label(outcome: Outcome, step: Step, part: Size) -> Text {

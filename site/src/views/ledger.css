@@ -20,6 +20,6 @@ li .sign { background: var(--term); color: #14161c; }
 
 .sum { position: sticky; bottom: 0; border-top: 2px solid var(--foreground); background: var(--background); }
 
-.amounts { display: flex; justify-content: end; gap: 1ch; font-family: var(--font-mono); font-size: 0.8125rem; }
+.amounts { position: relative; display: flex; justify-content: end; gap: 1ch; font-family: var(--font-mono); font-size: 0.8125rem; }
 .share, .total { min-width: 7ch; text-align: end; }
 .share:not(.loss), .total:not(.loss) { color: var(--pick); }

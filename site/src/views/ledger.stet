@@ -4,6 +4,7 @@ import ../rules/score
 import ../state/focus { Pick }
 import ../state/pad
 import ./annotated { Annotated }
+import ./comparison { Advantage, Explanation, Tug }
 
 pub view Ledger() {
   <section class="ledger" aria-label="Breakdown" class.stale={pad.editor.mistake is not none}>
@@ -13,6 +14,7 @@ pub view Ledger() {
         <span class="picked">{pick.title}</span>
       </h2>
     }
+    if focus.picks is [a, b] { <Explanation a={a} b={b}/> }
     <ol>
       for i, term in pad.formula.terms key i { <TermLine index={i} term={term}/> }
     </ol>
@@ -21,6 +23,7 @@ pub view Ledger() {
       <b>"Score"</b>
       <div class="amounts">
         for pick in focus.picks { <Total pick={pick}/> }
+        if focus.difference is some(gap) { <Advantage difference={gap.total}/> }
       </div>
     </div>
   </section>
@@ -40,6 +43,10 @@ view TermLine(index: Size, term: Term) {
           some(share) => <span class="share pick-{pick.letter.name}">"{share}"</span>
           none => <span class="share loss">"fails"</span>
         }
+      }
+      if focus.difference is some(gap) {
+        <Advantage difference={gap.by_term[index]}/>
+        <Tug difference={gap.by_term[index]} widest={gap.widest()}/>
       }
     </div>
   </li>

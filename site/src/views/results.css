@@ -1,7 +1,7 @@
 /* The rows share their columns, so that every bar is drawn to the same width. */
 ol, ul {
   display: grid;
-  grid-template-columns: 2rem minmax(0, 1fr) 3.75rem minmax(4.5rem, auto);
+  grid-template-columns: 2rem minmax(0, 1fr) 3.75rem minmax(3.5rem, auto) 5.125rem;
   column-gap: 0.625rem;
   margin: 0;
   padding: 0;
@@ -53,7 +53,11 @@ h2 { margin: 0.875rem 0 0.375rem; }
 .title::after { content: ""; position: absolute; inset: 0; border-radius: var(--radius); }
 .title:focus-visible::after { outline: 2px solid var(--ring); outline-offset: 2px; }
 .result:hover { border-color: var(--input); }
-.result.selected { border-color: var(--pick-a); box-shadow: 0 0 0 1px var(--pick-a); }
+.result.selected { --pick: var(--pick-a); border-color: var(--pick); box-shadow: 0 0 0 1px var(--pick); }
+.result.selected:has(.pick-b) { --pick: var(--pick-b); }
+
+.compare { position: relative; grid-column: -2; padding-inline: 0; color: var(--muted-foreground); font-size: 0.75rem; }
+.compare[aria-pressed=true] { border-color: var(--pick-b); background: var(--pick-b); color: var(--background); }
 
 /* These stay above the stretched title, so that their tooltips show. */
 .grade, .tie { position: relative; cursor: help; }

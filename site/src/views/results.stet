@@ -62,6 +62,7 @@ view Ranked(place: Size, entry: Entry, scale: Scale) {
         </small>
       }
     </div>
+    <CompareButton row={entry.row}/>
   </li>
 }
 
@@ -73,6 +74,7 @@ view SetAside(row: Size) {
     <span class="place">"–"</span>
     <div class="summary"><Title row={row}/></div>
     <GradeMark grade={found.grade}/>
+    <CompareButton row={row}/>
     <p class="why">
       <code>{pad.formula.quote(pad.formula.terms[term].span)}</code>
       " fails, since {fault.reason.describe()}."
@@ -86,10 +88,26 @@ view Title(row: Size) {
 
   <div class="heading">
     if @letter is some(it) { <span class="letter pick-{it.name}">{it.name}</span> }
-    <button class="plain title" aria-pressed={@letter is not none} on.click={focus.select(row)}>
+    <button
+      class="plain title"
+      aria-pressed={@letter is not none}
+      on.click={if event.shift { focus.toggle_comparison(row) } else { focus.select(row) }}
+    >
       {focus.search.results[row].title}
     </button>
   </div>
+}
+
+view CompareButton(row: Size) {
+  if focus.letter_of(row) == :a { return }
+  <button
+    class="small compare"
+    aria-label="Compare with {focus.search.results[row].title}"
+    aria-pressed={focus.letter_of(row) == :b}
+    on.click={focus.toggle_comparison(row)}
+  >
+    "Compare"
+  </button>
 }
 
 table grade_name(grade: Grade) -> Str {
