@@ -1,9 +1,12 @@
 import extra/panes { Pane, Panes }
+import widgets/shortcuts { Command }
 import widgets/tooltips
 
+import ./state/pad
 import ./views/editor { Editor }
 import ./views/ledger { Ledger }
 import ./views/searches { Searches }
+import ./views/toolbar { Toolbar }
 import ./views/top_bar { TopBar }
 
 const layout = [
@@ -11,8 +14,24 @@ const layout = [
   Pane { label: "Results pane", least: 440 },
 ]
 
+type Shortcut = undo | redo
+
+const commands = [
+  Command { id: Shortcut.undo, label: "Undo", keys: "mod+z" },
+  Command { id: Shortcut.redo, label: "Redo", keys: "mod+shift+z" },
+]
+
+fn run(shortcut: Shortcut) {
+  match shortcut {
+    :undo => pad.step_back()
+    :redo => pad.step_forward()
+  }
+}
+
 view Page() {
-  <div class="workpad">
+  var listener = shortcuts.Listener()
+
+  <div class="workpad" on.keydown={if @listener.press(event, commands) is some(id) { run(id) }}>
     <TopBar/>
     <main>
       <Panes panes={layout}>
@@ -26,7 +45,7 @@ view Page() {
 }
 
 view FormulaSide() {
-  <div class="formula-side"><Editor/><Ledger/></div>
+  <div class="formula-side"><Toolbar/><Editor/><Ledger/></div>
 }
 
 view ResultsSide() {

@@ -1,4 +1,5 @@
 import extra/code_view { CodeField, Mark }
+import widgets/shortcuts
 
 import ../rules/tokens { Span }
 import ../state/pad
@@ -17,7 +18,7 @@ pub view Editor() {
     @text = pad.editor.text
   }
 
-  <section class="editor">
+  <section class="editor" on.keydown={undo_by_key(event)}>
     <CodeField
       id="formula"
       aria-label="Formula"
@@ -35,6 +36,17 @@ pub view Editor() {
       }
     </p>
   </section>
+}
+
+// The field's own Undo only knows what was typed, so its keys go to the page's.
+fn undo_by_key(event: KeyEvent) {
+  match shortcuts.keys_of(event) else "" {
+    "mod+z" => pad.step_back()
+    "mod+shift+z" | "mod+y" => pad.step_forward()
+    else => return
+  }
+
+  event.prevent_default()
 }
 
 // A mistake at the very end has no text of its own, so the last character is marked for it.

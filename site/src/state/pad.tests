@@ -1,0 +1,52 @@
+import test_tabs { css, open_tab, wait }
+
+with test_tabs
+
+test "a burst of typing is one step, and an example is another" {
+  tab = open_tab("/")
+  expect tab.is_disabled("Undo") and tab.is_disabled("Redo")
+  tab.type("Formula", "spam")
+  wait(2s)
+  tab.type("Formula", "clicks")
+  tab.click("Examples")
+  tab.click("Text match alone")
+  expect tab.texts(css(".total")) == ["2.7200"]
+
+  tab.click("Undo")
+  expect tab.value("Formula") == "clicks"
+  tab.press_in("Formula", "ctrl+z")
+  expect tab.value("Formula") == "spam"
+  tab.click("Undo")
+  expect tab.texts(css(".mean")) == ["0.662"] and tab.is_disabled("Undo")
+
+  tab.click("Redo")
+  expect tab.value("Formula") == "spam"
+  tab.type("Formula", "rating")
+  expect tab.is_disabled("Redo")
+}
+
+test "every example can be read" {
+  expect Draft(each(recipes.Recipe.all).formula, dataset.sample().features).mistake is none
+}
+
+test "a reload keeps a half-typed formula, and the last one that worked" {
+  tab = open_tab("/")
+  tab.type("Formula", "clicks + (")
+  tab.reload()
+  expect tab.value("Formula") == "clicks + (" and tab.texts(css(".mean")) == ["0.700"]
+}
+
+test "two tabs share the formula, and neither can undo the other's work" {
+  (first, second) = (open_tab("/"), open_tab("/"))
+  first.type("Formula", "spam")
+  second.type("Formula", "clicks")
+  expect first.value("Formula") == "clicks" and first.is_disabled("Undo")
+}
+
+test "saved text that can't be read gives the starter" {
+  tab = open_tab("/")
+  tab.type("Formula", "spam")
+  tab.store(:local, "workpad", "[")
+  tab.reload()
+  expect tab.texts(css(".mean")) == ["0.662"]
+}
