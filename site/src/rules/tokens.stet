@@ -10,7 +10,7 @@ pub data Token { kind: Kind, text: Text, span: Span }
 
 const blanks = ascii_set(" \t\r\n")
 const number_bytes = ascii_set("0123456789.")
-const word_bytes = ascii_set_where(c => c is 'a'..='z' | 'A'..='Z' | '0'..='9' | '_')
+const word_bytes = ascii_set_where(c => c is 'a'..='z' | 'A'..='Z' | '0'..='9' | '_' | '.')
 const keywords: List<Text> = ["if", "then", "else", "and", "or", "not"]
 
 // The longer symbols come first, so that "<=" isn't read as "<".
@@ -21,7 +21,7 @@ const symbols: List<Text> = [
 // Whether a formula could use this as the name of a feature.
 pub fn is_name(text: Str) -> Bool {
   first = text.bytes.first() else return false
-  not first.is_digit() and text.bytes.all(c => word_bytes.has(c)) and not keywords.has(text)
+  not number_bytes.has(first) and text.bytes.all(c => word_bytes.has(c)) and not keywords.has(text)
 }
 
 // The last token is always an `end`, just after the one before it.

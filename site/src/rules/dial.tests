@@ -1,0 +1,40 @@
+import ./examples { data_of, formula_of }
+
+fn first_dial(text: Str) -> Dial {
+  for_part(formula_of(text), 0) else panic("it begins with a number")
+}
+
+expect [reach(0), reach(0.0001), reach(0.6), reach(1), reach(90)] == [1, 0.01, 2, 5, 200]
+expect for_part(formula_of("x"), 0) is none
+
+// If this were read as "then .5", scrubbing it would run a word and a number together.
+expect formula_of("if x then.5 else 0") fails tokens.Mistake { .. }
+
+test "only the one constant is rewritten" {
+  dial = first_dial("# é 1.50\n1.50*x + 1.50")
+  expect dial.text_at(dial.start + 1) == "# é 1.50\n1.55*x + 1.50"
+  expect dial.text_at(dial.start) == "# é 1.50\n1.50*x + 1.50"
+}
+
+test "the stops rise, include the written value, and can all be read back" (value: Value) {
+  written = Number(value).abs()
+  dial = first_dial(number.plain(written))
+  expect dial.value_at(dial.start) == written
+  for stop in 1..=last_stop {
+    expect dial.value_at(stop - 1) < dial.value_at(stop)
+    expect first_dial(dial.text_at(stop)).written == dial.value_at(stop)
+  }
+}
+
+test "a sweep finds where one search gains and another suffers" {
+  data = data_of(["up,0,0,2", "up,3,1,0", "down,3,0,4", "down,0,1,0"])
+  dial = first_dial("1 * x + y")
+  reports = dial.sweep(data)
+  expect reports[40].searches == [0.631, 1]
+  expect reports[41].searches == [1, 1]
+  expect reports[81].searches == [1, 0.631]
+  expect dial.value_at(dial.best_stop(reports)) == 2.05
+
+  best_already = first_dial("3 * x + y")
+  expect best_already.best_stop(best_already.sweep(data)) == best_already.start
+}
