@@ -3,6 +3,7 @@ import widgets/shortcuts { Command }
 import widgets/tooltips
 
 import ./state/pad
+import ./state/scrub
 import ./views/editor { Editor }
 import ./views/ledger { Ledger }
 import ./views/searches { Searches }
@@ -14,17 +15,19 @@ const layout = [
   Pane { label: "Results pane", least: 440 },
 ]
 
-type Shortcut = undo | redo
+type Shortcut = undo | redo | put_back
 
 const commands = [
   Command { id: Shortcut.undo, label: "Undo", keys: "mod+z" },
   Command { id: Shortcut.redo, label: "Redo", keys: "mod+shift+z" },
+  Command { id: Shortcut.put_back, label: "Put the constant back", keys: "escape" },
 ]
 
 fn run(shortcut: Shortcut) {
   match shortcut {
     :undo => pad.step_back()
     :redo => pad.step_forward()
+    :put_back => scrub.put_back()
   }
 }
 

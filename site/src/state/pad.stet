@@ -20,6 +20,9 @@ live saved = storage.slot("workpad", Saved {}, on.outside_change: follow_other_t
 pub var data = dataset.sample()
 pub var editor = saved_draft()
 
+// This goes up whenever the formula changes, except by scrubbing.
+pub var revision = 0
+
 // `checkpoint` is the draft from before the typing or scrubbing that's under way.
 var history = undo.History<Draft>.new()
 var checkpoint = @editor
@@ -45,6 +48,11 @@ pub fn replace_text(text: Str) {
   end_step()
 }
 
+pub fn scrub_text(text: Str) {
+  @editor.write(text, @data.features)
+  save()
+}
+
 pub fn step_back() {
   end_step()
   @history.undo(edit @checkpoint)
@@ -57,17 +65,19 @@ pub fn step_forward() {
   return_to_checkpoint()
 }
 
-fn end_step() {
+pub fn end_step() {
   if @editor.text != @checkpoint.text { @history.record(@checkpoint) }
   @checkpoint = @editor
 }
 
 fn return_to_checkpoint() {
+  @revision += 1
   @editor = @checkpoint
   save()
 }
 
 fn write(text: Str) {
+  @revision += 1
   @editor.write(text, @data.features)
   save()
 }
@@ -84,6 +94,7 @@ fn saved_draft() -> Draft {
 
 // The history goes, or Undo here would erase the other tab's work.
 fn follow_other_tab() {
+  @revision += 1
   @editor = saved_draft()
   @checkpoint = @editor
   @history.clear()

@@ -3,7 +3,7 @@
 
 .pieces { text-align: center; }
 .pieces > * { display: inline-block; }
-.pieces > :not(:last-child) { margin-inline-end: 0.6ch; }
+.pieces > :global(:not(:last-child)) { margin-inline-end: 0.6ch; }
 .words { color: var(--muted-foreground); line-height: 1.375rem; white-space: nowrap; }
 .feature .words { color: var(--foreground); }
 

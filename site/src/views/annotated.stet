@@ -5,6 +5,7 @@ import ../rules/outcomes { Outcome }
 import ../rules/tokens { Span }
 import ../state/focus
 import ../state/pad
+import ./constant { Constant }
 
 pub view Annotated(term: Term) {
   <div class="annotated"><Pieces span={term.span} inputs={[term.part]}/></div>
@@ -41,8 +42,8 @@ view PartBox(part: Size) {
   step = pad.formula.parts[part].step
   span = pad.formula.parts[part].span
 
-  if step is :constant(_) {
-    <span class="words">{pad.formula.quote(span)}</span>
+  if step is :constant(amount) {
+    <Constant part={part} amount={amount}/>
   } else {
     <div class="part" class.feature={step is :feature(_)}>
       <Values part={part} step={step}/>

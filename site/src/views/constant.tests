@@ -1,0 +1,49 @@
+import test_tabs { css, open_tab }
+
+with test_tabs
+
+// This is the 1.5 that weighs freshness.
+const weight = ".term-2 .annotated > .pieces > .part > .pieces > .constant"
+
+test "dragging a constant rewrites it and reorders the results, as one step of Undo" {
+  tab = open_tab("/")
+  tab.point_at(css(weight), 5, 5)
+  tab.pointer_down()
+  tab.point_at(css(weight), 45, 5)
+  tab.point_at(css(weight), 125, 5)
+  tab.pointer_up()
+  tab.point_at(css(weight), 1, 5)
+  expect tab.value("Formula").contains("+ 3 * decay(age_days, 90)      # freshness")
+  expect tab.texts(css(".quality")) == ["0.337", "0.690", "0.353", "0.849", "0.460", "0.609"]
+
+  tab.press("ctrl+z")
+  expect tab.texts(css(weight)) == ["1.5"] and tab.is_disabled("Undo")
+}
+
+test "Escape in the middle of a drag puts the constant back for good" {
+  tab = open_tab("/")
+  tab.point_at(css(weight), 5, 5)
+  tab.pointer_down()
+  tab.point_at(css(weight), 45, 5)
+  expect tab.texts(css(weight)) == ["2"]
+  tab.press("escape")
+  tab.point_at(css(weight), 85, 5)
+  tab.pointer_up()
+  expect tab.texts(css(weight)) == ["1.5"] and tab.is_disabled("Undo")
+}
+
+test "the arrow keys scrub, and stop at zero" {
+  tab = open_tab("/")
+  tab.press_in(css(weight), "right")
+  expect tab.texts(css(weight)) == ["1.55"]
+  for _ in 0..4 { tab.press("shift+left") }
+  expect tab.texts(css(weight)) == ["0"] and tab.texts(css(".mean")) == ["0.675"]
+}
+
+test "a scrub never overwrites what's typed after it began" {
+  tab = open_tab("/")
+  tab.press_in(css(weight), "right")
+  tab.type("Formula", "2 * clicks + (")
+  tab.press_in(css(".constant"), each("escape", "right"))
+  expect tab.value("Formula") == "2 * clicks + ("
+}
