@@ -9,6 +9,7 @@ import ./views/ledger { Ledger }
 import ./views/searches { Searches }
 import ./views/toolbar { Toolbar }
 import ./views/top_bar { TopBar }
+import ./views/tuner { Tuner }
 
 const layout = [
   Pane { label: "Formula pane", least: 380 },
@@ -52,5 +53,5 @@ view FormulaSide() {
 }
 
 view ResultsSide() {
-  <div class="results-side"><Searches/></div>
+  <div class="results-side"><Searches/><Tuner/></div>
 }

@@ -1,0 +1,144 @@
+// Shows which searches gain or suffer at each value of the constant that's being scrubbed.
+import icons { Icon }
+
+import ../rules/dial { Dial, last_stop }
+import ../rules/number
+import ../rules/quality { Quality, Report }
+import ../state/focus
+import ../state/pad
+import ../state/scrub
+import ./change { Change }
+
+pub view Tuner() {
+  match scrub.current {
+    some(turning) => <Sweep turning={turning}/>
+    none => <p class="invitation">
+      <Icon name={icons.move_horizontal}/>
+      "Click or drag a boxed number in the breakdown to see which searches gain or suffer."
+    </p>
+  }
+}
+
+view Sweep(turning: Dial) {
+  live reports = turning.sweep(pad.data)
+  live best = turning.best_stop(@reports)
+  live tallest = widest_change(@reports, turning.start)
+
+  <section class="tuner" aria-label="Scrubbing">
+    <header>
+      <Heading turning={turning}/>
+      <button class="small" on.click={scrub.move_to(F64(@best))}>
+        "Go to best ({number.plain(turning.value_at(@best))})"
+      </button>
+      <button class="small" on.click={scrub.put_back()}>"Put back"</button>
+      <button class="small primary" on.click={scrub.keep()}>"Keep"</button>
+    </header>
+    <Slider turning={turning}/>
+    <div class="lanes">
+      for i, search in pad.data.searches key i {
+        <Lane
+          qualities={@reports.map(it => it.searches[i])}
+          start={turning.start}
+          tallest={@tallest}
+        >
+          <button
+            class="plain name"
+            aria-pressed={i == focus.search_index}
+            on.click={focus.open_search(i)}
+          >
+            {search.query}
+          </button>
+        </Lane>
+      }
+      <Lane qualities={@reports.map(it => it.mean)} start={turning.start} tallest={@tallest}>
+        <b>"Mean"</b>
+      </Lane>
+    </div>
+  </section>
+}
+
+view Heading(turning: Dial) {
+  live term = pad.formula.terms.first_where(it => it.part >= turning.part)
+
+  <hgroup>
+    <h2>
+      "{number.plain(turning.value_at(turning.start))} → {number.plain(turning.value_at(scrub.stop))}"
+    </h2>
+    if @term is some(it) { <p>"in {pad.formula.quote(it.span)}"</p> }
+  </hgroup>
+}
+
+view Slider(turning: Dial) {
+  <div class="slider">
+    <span>"0"</span>
+    <input
+      type="range"
+      min="0"
+      max={last_stop}
+      aria-label="Value of the constant"
+      aria-valuetext={number.plain(turning.value_at(scrub.stop))}
+      value={scrub.stop}
+      on.input={scrub.move_to(F64(value))}
+    />
+    <span>{number.plain(turning.value_at(last_stop))}</span>
+  </div>
+}
+
+// One search's quality at every stop, drawn against its quality at the start.
+view Lane(qualities: List<Quality>, start: Size, tallest: Quality, children: view()) {
+  var is_held = false
+  live changes = qualities.map(it => it - qualities[start])
+  live gains = outline(@changes.map(it => max(it, 0)), tallest)
+  live losses = outline(@changes.map(it => min(it, 0)), tallest)
+
+  fn follow(event: PointerEvent) {
+    if @is_held { scrub.move_to(event.x / event.width * F64(last_stop)) }
+  }
+
+  <div class="lane">
+    children()
+    <svg
+      viewBox="0 -100 {last_stop} 200"
+      preserveAspectRatio="none"
+      aria-hidden="true"
+      on.pointerdown={
+        @is_held = event.button == 0
+        follow(event)
+      }
+      on.pointermove={follow(event)}
+      on.pointerup={@is_held = false}
+      on.pointercancel={@is_held = false}
+    >
+      <path class="axes" d="M0 0H{last_stop}M{start} -100V100"/>
+      <polygon class="gain" points={@gains}/>
+      <polygon class="loss" points={@losses}/>
+      <line x1={scrub.stop} x2={scrub.stop} y1="-100" y2="100"/>
+    </svg>
+    <span class="now">"{qualities[scrub.stop]}"</span>
+    <Change by={@changes[scrub.stop]}/>
+  </div>
+}
+
+// The lanes share this scale. It leaves out zero, where a half-life or a divisor sets every result
+// aside, and would flatten all the rest.
+fn widest_change(reports: [Report], start: Size) -> Quality {
+  var widest: Quality = 0.05
+  for report in reports[1..] {
+    for i, found in report.searches {
+      widest = max(widest, (found - reports[start].searches[i]).abs())
+    }
+  }
+
+  widest
+}
+
+// The corners of a shape with a step for each stop. Up is negative in SVG.
+fn outline(changes: [Quality], tallest: Quality) -> Text {
+  var points = "-0.5,0"
+  for stop, change in changes {
+    y = (-100 * change.units / tallest.units).clamp(-100, 100)
+    points.add(" {F64(stop) - 0.5},{y} {F64(stop) + 0.5},{y}")
+  }
+
+  "{points} {F64(changes.size) - 0.5},0"
+}

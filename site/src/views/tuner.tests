@@ -1,0 +1,59 @@
+import test_tabs { css, open_tab }
+
+const weight = ".term-2 .annotated > .pieces > .part > .pieces > .constant"
+
+expect outline([0.1, -0.5], 0.2) == "-0.5,0 -0.5,-50 0.5,-50 0.5,100 1.5,100 1.5,0"
+
+test "more freshness helps the news, and hurts the rest" with test_tabs {
+  tab = open_tab("/")
+  tab.click(css(weight))
+  tab.type("Value of the constant", "60")
+  expect tab.texts(css(".tuner hgroup > *")) == ["1.5 → 3", "in 3 * decay(age_days, 90)"]
+  expect tab.texts(css(".lane .now"))
+    == ["0.337", "0.690", "0.353", "0.849", "0.460", "0.609", "0.550"]
+  expect tab.texts(css(".lane .change"))
+    == ["−0.278", "+0.108", "−0.185", "+0.060", "−0.194", "−0.186", "−0.112"]
+
+  tab.click("Keep")
+  expect tab.count(css(".tuner")) == 0 and tab.texts(css(".mean")) == ["0.550"]
+}
+
+test "each chart is drawn from its own search, to one scale" with test_tabs {
+  tab = open_tab("/")
+  tab.click(css(weight))
+
+  // At zero, the first two searches change by +0.257 and -0.230. The widest change is 0.423.
+  expect tab.attribute(css(".lane:nth-child(1) polygon.gain"), "points")
+      ?.starts_with("-0.5,0 -0.5,-60 ")
+    == true
+  expect tab.attribute(css(".lane:nth-child(2) polygon.loss"), "points")
+      ?.starts_with("-0.5,0 -0.5,54 ")
+    == true
+}
+
+test "a chart can be clicked, and the constant put back" with test_tabs {
+  tab = open_tab("/")
+  tab.click(css(weight))
+  tab.click(css(".lane:first-child svg"))
+  expect tab.texts(css(weight)) == ["2.5"]
+  tab.click("Put back")
+  expect tab.texts(css(weight)) == ["1.5"] and tab.is_disabled("Undo")
+}
+
+test "moving on to another constant keeps the first" with test_tabs {
+  tab = open_tab("/")
+  tab.click(css(weight))
+  tab.type("Value of the constant", "60")
+  tab.press_in(css(".term-0 .constant"), "left")
+  expect tab.texts(css(".tuner h2")) == ["3 → 2.9"]
+  tab.click("Undo")
+  expect tab.texts(css(".term-0 .constant")) == ["3"] and tab.texts(css(weight)) == ["3"]
+  expect tab.count(css(".tuner")) == 0
+}
+
+test "the best value is one click away" with test_tabs {
+  tab = open_tab("/")
+  tab.click(css(".term-0 .constant"))
+  tab.click("Go to best (0)")
+  expect tab.texts(css(".mean")) == ["0.881"]
+}
