@@ -22,6 +22,8 @@ var compared_row: Size? = none
 pub live search = pad.data.searches[@search_index]
 pub live ranked = Ranking(pad.formula, @search.results)
 
+pub live baseline_ranked = Ranking(pad.baseline, @search.results)
+
 pub live picks: List<Pick> = match @compared_row {
   some(other) => [pick(:a, @selected_row), pick(:b, other)]
   none => [pick(:a, @selected_row)]

@@ -6,19 +6,28 @@ import extra/undo
 
 import ../rules/dataset
 import ../rules/draft { Draft }
+import ../rules/formula { Formula }
 import ../rules/quality { Report }
 import ../rules/recipes
 
 // A pause in typing that's this long ends a step of Undo.
 const typing_pause = 1s
 
-data Saved { text: Text = recipes.starter, last_working: Text = recipes.starter }
+data Saved {
+  text: Text = recipes.starter,
+  last_working: Text = recipes.starter,
+  baseline: Text = recipes.starter,
+}
+
 Saved is Json
 
 live saved = storage.slot("workpad", Saved {}, on.outside_change: follow_other_tab())
 
 pub var data = dataset.sample()
 pub var editor = saved_draft()
+
+// The formula that changes are measured against.
+pub var baseline = saved_baseline()
 
 // This goes up whenever the formula changes, except by scrubbing.
 pub var revision = 0
@@ -30,6 +39,8 @@ var last_typed = Clock.monotonic()
 
 pub live formula = @editor.formula
 pub live report = Report(@formula, @data.searches)
+pub live baseline_report = Report(@baseline, @data.searches)
+pub live is_at_baseline = @formula.text == @baseline.text
 
 pub live can_undo = @editor.text != @checkpoint.text or @history.can_undo()
 pub live can_redo = @editor.text == @checkpoint.text and @history.can_redo()
@@ -50,6 +61,11 @@ pub fn replace_text(text: Str) {
 
 pub fn scrub_text(text: Str) {
   @editor.write(text, @data.features)
+  save()
+}
+
+pub fn pin_baseline() {
+  @baseline = @editor.formula
   save()
 }
 
@@ -83,7 +99,11 @@ fn write(text: Str) {
 }
 
 fn save() {
-  @saved.set(Saved { text: @editor.text, last_working: @editor.formula.text })
+  @saved.set(Saved {
+    text: @editor.text,
+    last_working: @editor.formula.text,
+    baseline: @baseline.text,
+  })
 }
 
 fn saved_draft() -> Draft {
@@ -92,10 +112,13 @@ fn saved_draft() -> Draft {
   restored
 }
 
+fn saved_baseline() -> Formula { Draft(@saved.value.baseline, @data.features).formula }
+
 // The history goes, or Undo here would erase the other tab's work.
 fn follow_other_tab() {
   @revision += 1
   @editor = saved_draft()
+  @baseline = saved_baseline()
   @checkpoint = @editor
   @history.clear()
 }

@@ -32,6 +32,8 @@ h2 { margin: 0.875rem 0 0.375rem; }
 .uncounted { background: var(--desk); }
 .uncounted .place { color: var(--muted-foreground); font-weight: 400; }
 .place { font-weight: 700; text-align: center; }
+.standing { display: grid; line-height: 1.1; text-align: center; }
+.move { font-size: 0.625rem; white-space: nowrap; }
 .summary { display: grid; grid-template-columns: minmax(0, 1fr); gap: 0.25rem; }
 .outcome { display: grid; justify-items: end; line-height: 1.2; }
 .score { font: 600 0.875rem var(--font-mono); }

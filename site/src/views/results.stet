@@ -46,7 +46,10 @@ view Ranked(place: Size, entry: Entry, scale: Scale) {
     class.uncounted={place >= quality.depth}
     style.translate="0 {(@resting_place - place) * 100}%"
   >
-    <span class="place">"{place + 1}"</span>
+    <div class="standing">
+      <span class="place">"{place + 1}"</span>
+      <Move before={focus.baseline_ranked.place_of(entry.row)} now={place}/>
+    </div>
     <div class="summary">
       <Title row={entry.row}/>
       if focus.ranked.breakdowns[entry.row].score() is some(score) {
@@ -64,6 +67,15 @@ view Ranked(place: Size, entry: Entry, scale: Scale) {
     </div>
     <CompareButton row={entry.row}/>
   </li>
+}
+
+// How far a result has moved from its place under the baseline.
+view Move(before: Size?, now: Size) {
+  match before {
+    none => <small class="move muted">"new"</small>
+    some(was) if was > now => <small class="move">"▲{was - now}"</small>
+    some(was) => if was < now { <small class="move muted">"▼{now - was}"</small> }
+  }
 }
 
 view SetAside(row: Size) {

@@ -35,5 +35,5 @@
 .searches :global([role=tabpanel]) { margin: 0; padding: 0; }
 
 .query { font-size: 0.75rem; line-height: 1.2; overflow-wrap: anywhere; }
-.figures { display: flex; flex-wrap: wrap; align-items: baseline; justify-content: space-between; }
+.figures { font-size: 0.6875rem; display: flex; flex-wrap: wrap; align-items: baseline; justify-content: space-between; }
 .quality { color: var(--foreground); font-size: 0.9375rem; }

@@ -2,6 +2,7 @@ import widgets/tabs
 
 import ../state/focus
 import ../state/pad
+import ./change { Change }
 import ./results { Results }
 
 pub view Searches() {
@@ -17,7 +18,12 @@ pub view Searches() {
     >
       view label(index) {
         <span class="query">{pad.data.searches[index].query}</span>
-        <span class="figures"><b class="quality">"{pad.report.searches[index]}"</b></span>
+        <span class="figures">
+          <b class="quality">"{pad.report.searches[index]}"</b>
+          if not pad.is_at_baseline {
+            <Change by={pad.report.searches[index] - pad.baseline_report.searches[index]}/>
+          }
+        </span>
       }
     </tabs.Tabs>
     <tabs.Panel id="searches"><Results key={focus.search_index}/></tabs.Panel>

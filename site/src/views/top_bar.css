@@ -11,3 +11,5 @@ h1 { display: flex; align-items: center; gap: 0.5rem; margin: 0 auto 0 0; font-s
 h1 :global(svg) { color: var(--primary-text); }
 .overall { display: flex; align-items: baseline; gap: 0.5rem; margin: 0; font-size: 0.8125rem; }
 .mean { font-size: 1.5rem; }
+.against { min-width: 7.25rem; }
+.row { --gap: 0.25rem; }
