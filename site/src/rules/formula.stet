@@ -72,3 +72,10 @@ pub fn Formula.quote(self, span: Span) -> Text {
   code = @text[span.start..span.end].lines().map(line => line.cut('#').0).join(" ")
   code.words().list().join(" ")
 }
+
+// `??` binds tightest, so only a negative stand-in needs parentheses, as in `x ?? (-1) ^ 2`.
+pub fn Formula.text_with_fallback(self, feature_part: Size, stand_in: Value) -> Text {
+  end = @parts[feature_part].span.end
+  written = if stand_in < 0 { "({number.plain(stand_in)})" } else { number.plain(stand_in) }
+  "{@text[..end]} ?? {written}{@text[end..]}"
+}

@@ -84,3 +84,9 @@ const pieces: List<Text> = [
 test "no run of tokens makes the parser panic" (picks: List<u8>) {
   expect not complaint(picks.map(pick => pieces[pick % pieces.size]).join(" ")).is_empty()
 }
+
+test "adding a fallback leaves the rest of the formula as it was" {
+  read = parse("a ^ 2 + a", features)
+  expect shape(read.text_with_fallback(0, 3)) == "+(power (?? a 3) 2) +a"
+  expect shape(read.text_with_fallback(0, -3)) == "+(power (?? a (negate 3)) 2) +a"
+}

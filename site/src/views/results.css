@@ -72,5 +72,7 @@ h2 { margin: 0.875rem 0 0.375rem; }
 
 .set-aside .result { padding-block: 0.5rem; }
 .set-aside .result:not(.selected) { border: 1px dashed var(--loss); }
-.why { grid-column: 2 / -1; margin: 0; color: var(--muted-foreground); font-size: 0.8125rem; }
+.offer { position: relative; font-size: inherit; }
+.why { margin-inline-end: 0.5ch; }
+.trouble { grid-column: 2 / -1; margin: 0; color: var(--muted-foreground); font-size: 0.8125rem; }
 .why code { background: color-mix(in srgb, var(--loss) 10%, transparent); color: var(--loss); }

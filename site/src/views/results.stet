@@ -5,6 +5,7 @@ import ../rules/ranking { Entry }
 import ../state/focus
 import ../state/pad
 import ./bars { Bar, Scale }
+import ../rules/number
 
 pub view Results() {
   live scale = Scale(focus.ranked.breakdowns.filter_map(it => it.score()?.shares))
@@ -87,11 +88,28 @@ view SetAside(row: Size) {
     <div class="summary"><Title row={row}/></div>
     <GradeMark grade={found.grade}/>
     <CompareButton row={row}/>
-    <p class="why">
-      <code>{pad.formula.quote(pad.formula.terms[term].span)}</code>
-      " fails, since {fault.reason.describe()}."
+    <p class="trouble">
+      <span class="why">
+        <code>{pad.formula.quote(pad.formula.terms[term].span)}</code>
+        " fails, since {fault.reason.describe()}."
+      </span>
+      if fault.reason is :missing(feature) { <FallbackOffer part={fault.part} feature={feature}/> }
     </p>
   </li>
+}
+
+// A stand-in for a missing feature is written into the formula, where it can be seen and scrubbed.
+view FallbackOffer(part: Size, feature: Str) {
+  live median = pad.data.median(feature)
+
+  if pad.editor.mistake is none and @median is some(middle) {
+    <button
+      class="link offer"
+      on.click={pad.replace_text(pad.formula.text_with_fallback(part, middle))}
+    >
+      "Use the median, {number.plain(middle)}"
+    </button>
+  }
 }
 
 // The style sheet stretches this button over its whole row.

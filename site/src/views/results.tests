@@ -65,3 +65,11 @@ test "a formula that scores nothing says so" {
   expect tab.is_visible("This formula can't score any of these results.")
   expect tab.count(css(".set-aside li")) == 8 and tab.texts(css(".mean")) == ["0.000"]
 }
+
+test "a fallback is only used once it has been written into the formula" {
+  tab = open_tab("/")
+  tab.click("Grandma Ilse's starter notes")
+  tab.click("Use the median, 150")
+  expect tab.value("Formula").contains("decay(age_days ?? 150, 90)")
+  expect tab.count(css(".set-aside")) == 0 and tab.texts(css(".total")) == ["5.8882"]
+}
