@@ -101,8 +101,14 @@ fn read_rounded(text: Str) -> Value? {
   Value.of(try number.Number.from_float(try text.to_float(), :half_up))
 }
 
+pub fn Dataset.result_count(self) -> Int { @searches.sum(search => search.results.size) }
+
+pub fn Dataset.values_of(self, feature: Str) -> List<Value> {
+  @searches.flat_map(search => search.results.filter_map(it => it.features.get(feature)))
+}
+
 // The middle value among the results that have the feature, or the higher of the middle two.
 pub fn Dataset.median(self, feature: Str) -> Value? {
-  known = @searches.flat_map(search => search.results.filter_map(it => it.features.get(feature)))
+  known = @values_of(feature)
   known.sorted().get(known.size / 2)
 }

@@ -29,6 +29,7 @@ pub view Editor() {
       value={edit @text}
       on.input={pad.type_text(value)}
     />
+    <FeatureButtons/>
     <p id="mistake" role="status">
       if pad.editor.mistake is some(mistake) {
         "Line {@marks[0].line}: {mistake.message}"
@@ -36,6 +37,20 @@ pub view Editor() {
       }
     </p>
   </section>
+}
+
+view FeatureButtons() {
+  <div class="feature-buttons">
+    for name in pad.data.features {
+      <button
+        class="plain"
+        aria-label="Add {name}"
+        on.click={pad.replace_text("{pad.editor.text.trim()}\n+ 1 * {name}".trim())}
+      >
+        "+ {name}"
+      </button>
+    }
+  </div>
 }
 
 // The field's own Undo only knows what was typed, so its keys go to the page's.

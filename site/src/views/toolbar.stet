@@ -3,10 +3,12 @@ import widgets/menus
 
 import ../rules/recipes { Recipe }
 import ../state/pad
+import ./reference { Reference }
 
 pub view Toolbar() {
   <div class="toolbar">
     <h2 class="caption">"Formula"</h2>
+    <Reference/>
     <menus.Menu class="ghost small">
       view label() { "Examples" <Icon name={icons.chevron_down}/> }
       for recipe in Recipe.all {

@@ -1,0 +1,88 @@
+// A sheet that says what can go in a formula.
+import icons { Icon }
+import widgets/dialog
+
+import ../rules/functions { Function }
+import ../state/pad
+import ../rules/number
+
+table meaning_of(feature: Str) -> Str {
+  "title_match" => "How well the title matches the search."
+  "body_match"  => "How well the page's text matches it."
+  "age_days"    => "Days since the page was published."
+  "clicks"      => "Visits in the last year."
+  "rating"      => "Readers' stars."
+  "official"    => "1 for an official source."
+  "spam"        => "How likely it is to be spam."
+  else          => ""
+}
+
+const syntax: List<(Text, Text)> = [
+  ("+ - * / ^", "Arithmetic. Each outermost + or - begins a new term."),
+  ("< <= > >= == !=", "Comparisons, which give 1 for yes and 0 for no."),
+  ("and or not", "These join conditions. Any number but 0 counts as yes."),
+  ("if spam > 0.6 then 2 else 0", "A choice. It ends at the next + or - after the else."),
+  ("rating ?? 3", "The rating, or 3 where that's missing."),
+  ("has(rating)", "Whether the result has a rating."),
+  ("# note", "A comment, to the end of the line."),
+]
+
+pub view Reference() {
+  var is_open = false
+
+  <button class="ghost small" on.click={@is_open = true}>
+    <Icon name={icons.book_open}/>"Reference"
+  </button>
+  if @is_open {
+    <dialog.Sheet
+      class="reference"
+      side={:right}
+      aria-label="Formula reference"
+      on.close={@is_open = false}
+    >
+      <header>
+        <h2>"Writing a formula"</h2>
+        <button class="small" on.click={@is_open = false}>"Close"</button>
+      </header>
+      <h3 class="caption">"Features"</h3>
+      <dl class="features">
+        for name in pad.data.features { <Feature name={name}/> }
+      </dl>
+      <h3 class="caption">"Caps, decays and other functions"</h3>
+      <dl>
+        for function in Function.all { <dt>{function.example}</dt> <dd>{function.meaning}</dd> }
+      </dl>
+      <h3 class="caption">"Operators and conditions"</h3>
+      <dl>
+        for i, entry in syntax key i { <dt>{entry.0}</dt> <dd>{entry.1}</dd> }
+      </dl>
+      <h3 class="caption">"How scoring works"</h3>
+      <ul>
+        <li>
+          "Every step is rounded to four decimal places, and the value that you see is the one that's used."
+        </li>
+        <li>
+          "A missing feature is never taken as zero. Without a fallback, its result is set aside."
+        </li>
+        <li>"A value that's struck out is in a branch that wasn't taken."</li>
+        <li>"Tied results keep the order that they have in the data."</li>
+      </ul>
+    </dialog.Sheet>
+  }
+}
+
+view Feature(name: Str) {
+  live known = pad.data.values_of(name)
+  live lacking = pad.data.result_count() - @known.size
+
+  <dt>{name}</dt>
+  <dd>
+    {meaning_of(name)}
+    if (@known.min(), @known.max()) is (some(low), some(high)) {
+      " From {number.plain(low)} to {number.plain(high)}."
+    }
+    if @lacking > 0 {
+      <span class="loss">" Missing for {@lacking.with_noun("result", "results")}."</span>
+    }
+  </dd>
+}
