@@ -4,6 +4,7 @@ import widgets/tooltips
 
 import ./state/pad
 import ./state/scrub
+import ./views/data_sheet { DataSheet }
 import ./views/editor { Editor }
 import ./views/ledger { Ledger }
 import ./views/searches { Searches }
@@ -53,5 +54,9 @@ view FormulaSide() {
 }
 
 view ResultsSide() {
-  <div class="results-side"><Searches/><Tuner/></div>
+  <div class="results-side">
+    <div class="toolbar"><h2 class="caption">"Searches, and the quality of each"</h2><DataSheet/></div>
+    <Searches/>
+    <Tuner/>
+  </div>
 }

@@ -1,0 +1,78 @@
+// Every result's grade and features.
+import fields
+import icons { Icon }
+import extra/data_table { DataTable }
+import widgets/dialog
+
+import ../rules/dataset { Dataset }
+import ../rules/number { Number }
+import ../state/pad
+
+data Row { id: Text, search: Text, title: Text, grade: Int, values: List<Number?> }
+Row is fields.Fields
+
+pub view DataSheet() {
+  var is_open = false
+
+  <button class="ghost small" on.click={@is_open = true}><Icon name={icons.table_2}/>"Data"</button>
+  if @is_open {
+    <dialog.Dialog class="data-sheet" aria-label="Searches and results" on.close={@is_open = false}>
+      <header>
+        <h2>"Searches and results"</h2>
+        <button class="small" on.click={@is_open = false}>"Close"</button>
+      </header>
+      <FeatureTable/>
+    </dialog.Dialog>
+  }
+}
+
+view FeatureTable() {
+  live columns = columns_of(pad.data)
+  live table = data_table.table(rows_of(pad.data), row => row.id, @columns)
+
+  <data_table.Toolbar table={@table}/>
+  <data_table.Table table={@table} label="Results" cards={false} style.max-height="48dvh">
+    view cell(row, field) {
+      match field.strip_prefix("values.")?.to_int() {
+        none => "{@table.cell_text(row, field)}"
+        some(i) => if row.values[i] is some(it) {
+          {number.plain(it)}
+        } else {
+          <span class="loss">"missing"</span>
+        }
+      }
+    }
+  </data_table.Table>
+  <data_table.Footer table={@table}/>
+}
+
+fn columns_of(shown: Dataset) -> List<data_table.Column> {
+  var columns: List<data_table.Column> = [
+    data_table.column("search", "Search", filter: true),
+    data_table.column("title", "Title"),
+    data_table.column("grade", "Grade"),
+  ]
+  for i, name in shown.features {
+    columns.push(data_table.column("values.{i}", name, numeric: true, has_data: false))
+  }
+
+  columns
+}
+
+fn rows_of(shown: Dataset) -> List<Row> {
+  var rows = List<Row>()
+  for search in shown.searches {
+    for found in search.results {
+      values = shown.features.map(name => found.features.get(name).map(it => Number(it)))
+      rows.push(Row {
+        id: "{rows.size}",
+        search: search.query,
+        title: found.title,
+        grade: found.grade,
+        values,
+      })
+    }
+  }
+
+  rows
+}

@@ -1,0 +1,9 @@
+import test_tabs { css, open_tab }
+
+test "the table shows a missing feature as missing, and a zero as zero" with test_tabs {
+  tab = open_tab("/")
+  tab.click("Data")
+  expect tab.texts(css("tbody tr:nth-child(6) td"))[..6]
+    == ["sourdough starter", "Grandma Ilse's starter notes", "2", "0.5", "0.75", "missing"]
+  expect tab.texts(css("tbody tr:nth-child(10) td"))[5..8] == ["0", "3400", "missing"]
+}
