@@ -55,7 +55,9 @@ view FormulaSide() {
 
 view ResultsSide() {
   <div class="results-side">
-    <div class="toolbar"><h2 class="caption">"Searches, and the quality of each"</h2><DataSheet/></div>
+    <div class="toolbar">
+      <h2 class="caption">"Searches, and the quality of each"</h2><DataSheet/>
+    </div>
     <Searches/>
     <Tuner/>
   </div>

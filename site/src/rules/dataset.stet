@@ -18,6 +18,9 @@ pub data Dataset { features: List<Text>, searches: List<Search> }
 
 pub data BadData { message: Text }
 
+// Scrubbing scores every result a hundred times, which has to take no more than a moment.
+pub const max_results = 500
+
 const fixed_columns: List<Text> = ["search", "title", "grade"]
 
 pub const sample_csv: Str = embed "sample.csv"
@@ -32,8 +35,11 @@ pub fn read(text: Str) -> Dataset fails BadData {
     fail BadData { message: "It needs a header and at least one result." }
   }
 
-  features = feature_names(rows[0])
+  if rows.size - 1 > max_results {
+    fail BadData { message: "It has over {max_results} results." }
+  }
 
+  features = feature_names(rows[0])
   var by_query = Map<Text, List<Result>>()
   for i, row in rows[1..] {
     found = read_result(row, features) catch e {

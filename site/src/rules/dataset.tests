@@ -29,6 +29,7 @@ test "the median leaves out what's missing" {
 
 test "bad data is refused, with its row" {
   expect complaint(header) == "It needs a header and at least one result."
+  expect complaint(header + "q,A,1,1\n".repeat(501)) == "It has over 500 results."
   expect complaint("a,b,c,d\nq,A,1,1").starts_with("The columns have to be")
   expect complaint("search,title,grade,my x\nq,A,1,1").starts_with("“my x” can't be")
   expect complaint("search,title,grade,x,x\nq,A,1,1,1") == "Two columns are called x."

@@ -15,42 +15,48 @@ pub data Pick {
   parts_in_use: List<Bool>,
 }
 
-pub var search_index: Size = 0
-var selected_row = top_row(0)
-var compared_row: Size? = none
+data Selection { data_revision: Int, search: Size = 0, row: Size = 0, compared_row: Size? = none }
 
+var last_selection = top_of(0)
+
+// A selection means nothing once the data has been replaced.
+live selection = if @last_selection.data_revision == pad.data_revision {
+  @last_selection
+} else {
+  Selection { data_revision: pad.data_revision }
+}
+
+pub live search_index = @selection.search
 pub live search = pad.data.searches[@search_index]
 pub live ranked = Ranking(pad.formula, @search.results)
-
 pub live baseline_ranked = Ranking(pad.baseline, @search.results)
 
-pub live picks: List<Pick> = match @compared_row {
-  some(other) => [pick(:a, @selected_row), pick(:b, other)]
-  none => [pick(:a, @selected_row)]
+pub live picks: List<Pick> = match @selection.compared_row {
+  some(other) => [pick(:a, @selection.row), pick(:b, other)]
+  none => [pick(:a, @selection.row)]
 }
 
 // A's score less B's, if there are two results and both have scores.
 pub live difference = gap_between(@picks)
 
 pub fn open_search(index: Size) {
-  if index == @search_index { return }
-  @search_index = index
-  select(top_row(index))
+  if index != @search_index { @last_selection = top_of(index) }
 }
 
 pub fn select(row: Size) {
-  @selected_row = row
-  @compared_row = none
+  @last_selection = Selection { ..@selection, row, compared_row: none }
 }
 
 pub fn toggle_comparison(row: Size) {
-  @compared_row = if @compared_row == row or @selected_row == row { none } else { row }
+  compared_row: Size? = if letter_of(row) is none { row } else { none }
+  @last_selection = Selection { ..@selection, compared_row }
 }
 
 pub fn letter_of(row: Size) -> Letter? { @picks.first_where(it => it.row == row)?.letter }
 
-fn top_row(index: Size) -> Size {
-  Ranking(pad.formula, pad.data.searches[index].results).order.first()?.row else 0
+fn top_of(index: Size) -> Selection {
+  top = Ranking(pad.formula, pad.data.searches[index].results).order.first()
+  Selection { data_revision: pad.data_revision, search: index, row: top?.row else 0 }
 }
 
 fn pick(letter: Letter, row: Size) -> Pick {

@@ -1,33 +1,28 @@
 // The formula and the searches that it's tried on. Every change to the formula goes through here,
 // so that it's saved and can be undone.
-import json { Json }
 import storage
 import extra/undo
 
 import ../rules/dataset
 import ../rules/draft { Draft }
-import ../rules/formula { Formula }
 import ../rules/quality { Report }
-import ../rules/recipes
+import ./saved_work { Saved, data_from }
 
 // A pause in typing that's this long ends a step of Undo.
 const typing_pause = 1s
 
-data Saved {
-  text: Text = recipes.starter,
-  last_working: Text = recipes.starter,
-  baseline: Text = recipes.starter,
-}
-
-Saved is Json
-
 live saved = storage.slot("workpad", Saved {}, on.outside_change: follow_other_tab())
 
-pub var data = dataset.sample()
-pub var editor = saved_draft()
+var own_csv = @saved.value.own_csv
+pub live data = data_from(@own_csv)
+pub var data_revision = 0
+pub live has_own_data = @own_csv is not none
+
+pub var editor = @saved.value.draft(@data.features)
 
 // The formula that changes are measured against.
-pub var baseline = saved_baseline()
+var baseline_text = @saved.value.baseline
+pub live baseline = Draft(@baseline_text, @data.features).formula
 
 // This goes up whenever the formula changes, except by scrubbing.
 pub var revision = 0
@@ -65,7 +60,20 @@ pub fn scrub_text(text: Str) {
 }
 
 pub fn pin_baseline() {
-  @baseline = @editor.formula
+  @baseline_text = @editor.formula.text
+  save()
+}
+
+// Fails, and changes nothing, if the text can't be read.
+pub fn use_own_data(csv: Str) {
+  _ = dataset.read(csv)
+  change_data(csv)
+}
+
+pub fn use_sample_data() { change_data(none) }
+
+fn change_data(take csv: Text?) {
+  start_from(Saved { ..snapshot(), own_csv: csv })
   save()
 }
 
@@ -98,27 +106,27 @@ fn write(text: Str) {
   save()
 }
 
-fn save() {
-  @saved.set(Saved {
+fn save() { @saved.set(snapshot()) }
+
+fn snapshot() -> Saved {
+  Saved {
     text: @editor.text,
     last_working: @editor.formula.text,
-    baseline: @baseline.text,
-  })
+    baseline: @baseline_text,
+    own_csv: @own_csv,
+  }
 }
 
-fn saved_draft() -> Draft {
-  var restored = Draft(@saved.value.last_working, @data.features)
-  restored.write(@saved.value.text, @data.features)
-  restored
-}
-
-fn saved_baseline() -> Formula { Draft(@saved.value.baseline, @data.features).formula }
-
-// The history goes, or Undo here would erase the other tab's work.
-fn follow_other_tab() {
+// The history goes, since Undo could erase another tab's work, or bring back a formula that was
+// read against other features.
+fn start_from(work: Saved) {
+  if work.own_csv != @own_csv { @data_revision += 1 }
   @revision += 1
-  @editor = saved_draft()
-  @baseline = saved_baseline()
+  @own_csv = work.own_csv
+  @baseline_text = work.baseline
+  @editor = work.draft(@data.features)
   @checkpoint = @editor
   @history.clear()
 }
+
+fn follow_other_tab() { start_from(copy @saved.value) }

@@ -1,4 +1,5 @@
 import test_tabs { css, open_tab, wait }
+import ../rules/recipes
 
 with test_tabs
 

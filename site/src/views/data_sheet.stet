@@ -7,6 +7,7 @@ import widgets/dialog
 import ../rules/dataset { Dataset }
 import ../rules/number { Number }
 import ../state/pad
+import ./own_data { OwnData }
 
 data Row { id: Text, search: Text, title: Text, grade: Int, values: List<Number?> }
 Row is fields.Fields
@@ -21,6 +22,7 @@ pub view DataSheet() {
         <h2>"Searches and results"</h2>
         <button class="small" on.click={@is_open = false}>"Close"</button>
       </header>
+      <OwnData/>
       <FeatureTable/>
     </dialog.Dialog>
   }

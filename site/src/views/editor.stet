@@ -33,7 +33,7 @@ pub view Editor() {
     <p id="mistake" role="status">
       if pad.editor.mistake is some(mistake) {
         "Line {@marks[0].line}: {mistake.message}"
-        <span class="muted">" The last working formula is still in use."</span>
+        <span class="muted">" Until that's mended, the formula below is used."</span>
       }
     </p>
   </section>

@@ -9,7 +9,7 @@ pub view Toolbar() {
   <div class="toolbar">
     <h2 class="caption">"Formula"</h2>
     <Reference/>
-    <menus.Menu class="ghost small">
+    <menus.Menu class="ghost small" disabled={pad.has_own_data}>
       view label() { "Examples" <Icon name={icons.chevron_down}/> }
       for recipe in Recipe.all {
         <menus.MenuItem on.click={pad.replace_text(recipe.formula)}>{recipe.title}</menus.MenuItem>

@@ -1,0 +1,63 @@
+import test_tabs { BrowserTab, css, open_tab }
+
+with test_tabs
+
+const teas = "search,title,grade,bm25\ntea,Green,1,2\ntea,Black,3,1\n"
+
+fn open_csv(tab: BrowserTab, text: Str) {
+  tab.click("Data")
+  tab.add_file("mine.csv", "text/csv", text.bytes)
+  tab.type(css("input[type=file]"), "mine.csv")
+}
+
+test "a file replaces the searches, lasts through a reload, and loses no formula" {
+  tab = open_tab("/")
+  tab.click(css(".query", text: "python sort list"))
+  tab.click("Compare with Lecture notes on stable sorting")
+  tab.click(css(".term-0 .constant"))
+  open_csv(tab, teas)
+  expect tab.texts(css(".results .title")) == ["Green", "Black"]
+
+  tab.reload()
+  expect tab.texts(css(".quality")) == ["0.710"]
+  expect tab.has_text(css("#mistake"), "There's no feature called title_match.")
+
+  tab.click("Data")
+  tab.click("Back to the sample")
+  tab.click("Close")
+  expect tab.texts(css(".mean")) == ["0.662"] and tab.is_visible("at baseline")
+}
+
+test "another tab follows a change of data" {
+  (first, second) = (open_tab("/"), open_tab("/"))
+  first.click(css(".query", text: "python sort list"))
+  open_csv(second, teas)
+  expect first.texts(css(".picked")) == ["Green"]
+}
+
+test "a bad file changes nothing" {
+  tab = open_tab("/")
+  open_csv(tab, "{teas}tea,White,7,1")
+  expect tab.is_visible("That file wasn't opened. Row 4: a grade has to be 0, 1, 2 or 3.")
+  expect tab.texts(css(".mean")) == ["0.662"]
+}
+
+test "the page goes on working when nothing can be saved" {
+  tab = open_tab("/")
+  tab.set_storage_full(true)
+  open_csv(tab, teas)
+  tab.press("escape")
+  tab.type("Formula", "-bm25")
+  expect tab.texts(css(".mean")) == ["1.000"]
+}
+
+test "the largest file can be ranked and scrubbed" {
+  tab = open_tab("/")
+  rows = List.filled_by(max_results, i => "q{i / 20},r{i},{if i % 20 == 19 { 3 } else { 0 }},{i}")
+  open_csv(tab, "search,title,grade,x\n{rows.join("\n")}")
+  tab.click("Close")
+  tab.type("Formula", "1*x")
+  tab.click(css(".constant"))
+  tab.type("Value of the constant", "0")
+  expect tab.texts(css(".lane .change")) == List.filled(26, Text("−1.000"))
+}
