@@ -14,7 +14,11 @@
 
 .workpad { display: grid; grid-template: auto minmax(0, 1fr) / minmax(0, 1fr); height: 100dvh; }
 
-.formula-side, .results-side {
+@media (max-width: 900px) {
+  .workpad { height: auto; }
+}
+
+.column {
   display: flex;
   flex-direction: column;
   gap: 0.75rem;
@@ -22,7 +26,7 @@
   padding: 0.75rem 1rem;
 }
 
-.results-side { background: var(--desk); }
+.desk { background: var(--desk); }
 
 .toolbar { display: flex; flex-wrap: wrap; align-items: center; gap: 0.125rem; margin-block: -0.25rem -0.5rem; }
 .toolbar > .caption { margin: 0 auto 0 0; }

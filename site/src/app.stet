@@ -4,7 +4,6 @@ import widgets/tooltips
 
 import ./state/pad
 import ./state/scrub
-import ./views/data_sheet { DataSheet }
 import ./views/editor { Editor }
 import ./views/ledger { Ledger }
 import ./views/searches { Searches }
@@ -33,32 +32,41 @@ fn run(shortcut: Shortcut) {
   }
 }
 
+const too_narrow_for_panes = "(max-width: 900px)"
+
+var is_narrow = Window.matches_media(too_narrow_for_panes)
+
+task follow_window_width {
+  loop {
+    await Window.wait_for(["resize"])
+    @is_narrow = Window.matches_media(too_narrow_for_panes)
+  }
+}
+
 view Page() {
   var listener = shortcuts.Listener()
 
   <div class="workpad" on.keydown={if @listener.press(event, commands) is some(id) { run(id) }}>
     <TopBar/>
-    <main>
-      <Panes panes={layout}>
-        view pane(index) {
-          if index == 0 { <FormulaSide/> } else { <ResultsSide/> }
-        }
-      </Panes>
-    </main>
+    if @is_narrow { <OneColumn/> } else { <SideBySide/> }
     <tooltips.Tooltips/>
   </div>
 }
 
-view FormulaSide() {
-  <div class="formula-side"><Toolbar/><Editor/><Ledger/></div>
+view SideBySide() {
+  <main>
+    <Panes panes={layout}>
+      view pane(index) {
+        if index == 0 {
+          <div class="column"><Toolbar/><Editor/><Ledger/></div>
+        } else {
+          <div class="column desk"><Searches/><Tuner/></div>
+        }
+      }
+    </Panes>
+  </main>
 }
 
-view ResultsSide() {
-  <div class="results-side">
-    <div class="toolbar">
-      <h2 class="caption">"Searches, and the quality of each"</h2><DataSheet/>
-    </div>
-    <Searches/>
-    <Tuner/>
-  </div>
+view OneColumn() {
+  <main><div class="column"><Toolbar/><Editor/><Searches/><Ledger/><Tuner/></div></main>
 }

@@ -23,3 +23,9 @@ li .sign { background: var(--term); color: #14161c; }
 .amounts { position: relative; display: flex; justify-content: end; gap: 1ch; font-family: var(--font-mono); font-size: 0.8125rem; }
 .share, .total { min-width: 7ch; text-align: end; }
 .share:not(.loss), .total:not(.loss) { color: var(--pick); }
+
+/* Three figures leave no room for the term beside them, so they go under it. */
+@container (max-width: 32rem) {
+  .amounts:has(> :nth-child(2)) { grid-column: 2 / -1; justify-self: end; }
+  li .amounts:has(> :nth-child(2)) { margin-top: 1rem; }
+}

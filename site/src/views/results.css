@@ -76,3 +76,9 @@ h2 { margin: 0.875rem 0 0.375rem; }
 .why { margin-inline-end: 0.5ch; }
 .trouble { grid-column: 2 / -1; margin: 0; color: var(--muted-foreground); font-size: 0.8125rem; }
 .why code { background: color-mix(in srgb, var(--loss) 10%, transparent); color: var(--loss); }
+
+@container (max-width: 32rem) {
+  ol, ul { grid-template-columns: 1.875rem 3.75rem minmax(0, 1fr) 5.125rem; }
+  .summary { grid-column: 2 / -1; }
+  .grade { grid-column: 2; }
+}

@@ -3,11 +3,16 @@ import widgets/tabs
 import ../state/focus
 import ../state/pad
 import ./change { Change }
+import ./data_sheet { DataSheet }
 import ./results { Results }
 
 pub view Searches() {
   live indexes = List<Size>.filled_by(pad.data.searches.size, i => i)
 
+  <div class="toolbar">
+    <h2 class="caption">"Searches, and the quality of each"</h2>
+    <DataSheet/>
+  </div>
   <section class="searches">
     <tabs.Tabs
       id="searches"
