@@ -1,6 +1,7 @@
 // Says why one of two selected results is above the other.
 import ../rules/gap { Gap }
 import ../rules/number { Number }
+import ../rules/what_if
 import ../state/focus { Letter, Pick }
 import ../state/pad
 
@@ -36,7 +37,7 @@ pub view Explanation(a: Pick, b: Pick) {
 view Lead(leader: Letter, other: Letter, lead: Gap, back: Gap) {
   <Name letter={leader}/>
   " is ahead by {number.plain(lead.total)}."
-  if lead.strongest_term() is some(term) {
+  if lead.by_term.size > 1 and lead.strongest_term() is some(term) {
     " It gains most, {number.plain(lead.by_term[term])}, from "
     <Quote term={term}/>
     "."
@@ -48,6 +49,19 @@ view Lead(leader: Letter, other: Letter, lead: Gap, back: Gap) {
     <Quote term={term}/>
     "."
   }
+  <WhatIf leader={focus.picks[Int(leader)]} other={focus.picks[Int(other)]}/>
+}
+
+view WhatIf(leader: Pick, other: Pick) {
+  results = focus.search.results
+  loan = what_if.best_loan(pad.formula, results[other.row].features, results[leader.row].features)
+    else return
+
+  " With "
+  <Name letter={leader.letter}/>
+  "'s {loan.feature}, "
+  <Name letter={other.letter}/>
+  " would score {number.plain(loan.total)}."
 }
 
 view Name(letter: Letter) {

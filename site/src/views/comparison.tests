@@ -12,7 +12,8 @@ test "two results are compared term by term" {
     == ["B +0.1500", "A +1.1400", "B +1.4768", "A +0.7159", "A +0.3400", "even", "A +0.5691"]
   expect tab.texts(css(".explanation"))[0]
     == "A is ahead by 0.5691. It gains most, 1.14, from 2 * body_match. "
-      + "B wins back 1.4768 on 1.5 * decay(age_days, 90)."
+      + "B wins back 1.4768 on 1.5 * decay(age_days, 90). "
+      + "With A's body_match, B would score 8.4712."
   expect tab.attribute(css(".term-2 .tug rect"), "x") == "50"
   expect tab.attribute(css(".term-1 .tug rect"), "x")?.starts_with("11.40") == true
 }
@@ -27,7 +28,8 @@ test "the explanation follows the formula" {
   tab = open_tab("/")
   tab.click("Compare with {kits}")
   tab.type("Formula", "spam")
-  expect tab.texts(css(".explanation")) == ["B is ahead by 0.53. It gains most, 0.53, from spam."]
+  expect tab.texts(css(".explanation"))
+    == ["B is ahead by 0.53. With B's spam, A would score 0.55."]
   tab.type("Formula", "official")
   expect tab.texts(css(".explanation"))
     == ["They tie. B goes first because it comes earlier in the data."]
