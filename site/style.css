@@ -28,7 +28,14 @@
 
 .desk { background: var(--desk); }
 
-.toolbar { display: flex; flex-wrap: wrap; align-items: center; gap: 0.125rem; margin-block: -0.25rem -0.5rem; }
+.toolbar {
+  display: flex;
+  flex-wrap: wrap;
+  align-items: center;
+  gap: 0.125rem;
+  margin-block: -0.25rem -0.5rem;
+}
+
 .toolbar > .caption { margin: 0 auto 0 0; }
 
 .caption {

@@ -50,7 +50,7 @@ view FeatureTable() {
 
 fn columns_of(shown: Dataset) -> List<data_table.Column> {
   var columns: List<data_table.Column> = [
-    data_table.column("search", "Search", filter: true),
+    data_table.column("search", "Query", filter: true),
     data_table.column("title", "Title"),
     data_table.column("grade", "Grade"),
   ]

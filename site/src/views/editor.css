@@ -1,7 +1,7 @@
 .editor { --code-max-height: 16rem; }
 
-#mistake { margin: 0; color: var(--loss); font-size: 0.875rem; }
-#mistake:not(:empty) { margin-top: 0.5rem; }
+#mistake { margin: 0; color: var(--loss); font-size: 0.8125rem; line-height: 1.5rem; }
+#mistake:not(:empty) { margin-top: 0.375rem; }
 
 .feature-buttons { display: flex; flex-wrap: wrap; gap: 0.25rem; margin-top: 0.375rem; }
 

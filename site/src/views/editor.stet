@@ -29,11 +29,12 @@ pub view Editor() {
       value={edit @text}
       on.input={pad.type_text(value)}
     />
-    <FeatureButtons/>
+    // A mistake takes the buttons' place, so that the breakdown doesn't jump at each keystroke.
+    if pad.editor.mistake is none or pad.editor.text.is_blank() { <FeatureButtons/> }
     <p id="mistake" role="status">
       if pad.editor.mistake is some(mistake) {
         "Line {@marks[0].line}: {mistake.message}"
-        <span class="muted">" Until that's mended, the formula below is used."</span>
+        <span class="muted">" Using the formula below."</span>
       }
     </p>
   </section>

@@ -1,10 +1,9 @@
-.ledger { container-type: inline-size; }
 h2 { display: flex; align-items: center; gap: 0.5rem; margin: 0 0 0.375rem; font-size: 0.9375rem; }
 ol { margin: 0.5rem 0 0; padding: 0; list-style: none; }
 
 .line {
-  display: grid;
-  grid-template-columns: 1.25rem minmax(0, 1fr) auto;
+  display: flex;
+  flex-wrap: wrap;
   align-items: end;
   gap: 0 0.625rem;
   margin: 0 -0.5rem;
@@ -13,19 +12,45 @@ ol { margin: 0.5rem 0 0; padding: 0; list-style: none; }
   line-height: 1.625rem;
 }
 
+.signed { display: flex; align-items: end; gap: 0.625rem; max-width: 100%; }
 .failing { background: color-mix(in srgb, var(--loss) 7%, transparent); }
 
-.sign { margin-bottom: 3px; border-radius: 4px; font-weight: 700; line-height: 1.25rem; text-align: center; }
-li .sign { background: var(--term); color: #14161c; }
+/* The sign runs down the side of its term, which may take several lines. */
+.sign { display: grid; flex: 0 0 1.125rem; align-self: stretch; place-items: center; }
 
-.sum { position: sticky; bottom: 0; border-top: 2px solid var(--foreground); background: var(--background); }
+li .sign {
+  border-inline-start: 4px solid var(--term);
+  border-radius: 4px;
+  background: color-mix(in srgb, var(--term) 28%, transparent);
+  font-weight: 700;
+}
 
-.amounts { position: relative; display: flex; justify-content: end; gap: 1ch; font-family: var(--font-mono); font-size: 0.8125rem; }
+.sum {
+  position: sticky;
+  bottom: 0;
+  border-top: 2px solid var(--foreground);
+  background: var(--background);
+}
+
+.amounts {
+  position: relative;
+  display: flex;
+  margin-inline-start: auto;
+  gap: 1ch;
+  font-family: var(--font-mono);
+  font-size: 0.8125rem;
+}
+
 .share, .total { min-width: 7ch; text-align: end; }
 .share:not(.loss), .total:not(.loss) { color: var(--pick); }
 
-/* Three figures leave no room for the term beside them, so they go under it. */
-@container (max-width: 32rem) {
-  .amounts:has(> :nth-child(2)) { grid-column: 2 / -1; justify-self: end; }
-  li .amounts:has(> :nth-child(2)) { margin-top: 1rem; }
+/* A comparison draws a bar above the figures. */
+.with-tug { margin-top: 1rem; }
+
+.hint {
+  margin-inline-start: auto;
+  color: var(--muted-foreground);
+  font-size: 0.75rem;
+  font-weight: 400;
+  letter-spacing: 0;
 }

@@ -3,6 +3,7 @@ import ../rules/formula { Term }
 import ../rules/score
 import ../state/focus { Pick }
 import ../state/pad
+import ../state/scrub
 import ./annotated { Annotated }
 import ./comparison { Advantage, Explanation, Tug }
 
@@ -12,6 +13,9 @@ pub view Ledger() {
       <h2 class="pick-{pick.letter.name}">
         <span class="letter">{pick.letter.name}</span>
         <span class="picked">{pick.title}</span>
+        if pick.letter == :a and scrub.is_allowed {
+          <span class="hint">"↔ Drag any boxed number to tune it"</span>
+        }
       </h2>
     }
     if focus.picks is [a, b] { <Explanation a={a} b={b}/> }
@@ -33,11 +37,13 @@ view TermLine(index: Size, term: Term) {
   live has_failed = focus.picks.any(pick => pick.breakdown.outcomes[term.part] is :failed(_))
 
   <li class="line term-{index % 8}" class.failing={@has_failed}>
-    <span class="sign">
-      if term.is_subtracted { "−" } else { "+" }
-    </span>
-    <Annotated term={term}/>
-    <div class="amounts">
+    <div class="signed">
+      <span class="sign">
+        if term.is_subtracted { "−" } else { "+" }
+      </span>
+      <Annotated term={term}/>
+    </div>
+    <div class="amounts" class.with-tug={focus.difference is not none}>
       for pick in focus.picks {
         match score.share_of(term, pick.breakdown.outcomes) {
           some(share) => <span class="share pick-{pick.letter.name}">"{share}"</span>

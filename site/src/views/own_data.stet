@@ -33,7 +33,8 @@ pub view OwnData() {
     <p class="muted">
       "To rank your own searches, open a CSV file of up to {max_results} results. Its columns are "
       "search, title, grade (0 to 3), and then one for each feature. Leave a cell blank where a "
-      "feature is missing. Ties keep the order of the rows, and the file stays in this browser."
+      "feature is missing. Features are rounded to four places, and ties keep the order of the "
+      "rows. The file stays in this browser."
     </p>
     <div class="row">
       <uploads.FileButton

@@ -55,16 +55,40 @@ h2 { margin: 0.875rem 0 0.375rem; }
 .title::after { content: ""; position: absolute; inset: 0; border-radius: var(--radius); }
 .title:focus-visible::after { outline: 2px solid var(--ring); outline-offset: 2px; }
 .result:hover { border-color: var(--input); }
-.result.selected { --pick: var(--pick-a); border-color: var(--pick); box-shadow: 0 0 0 1px var(--pick); }
+
+.result.selected {
+  --pick: var(--pick-a);
+  border-color: var(--pick);
+  box-shadow: 0 0 0 1px var(--pick);
+}
+
 .result.selected:has(.pick-b) { --pick: var(--pick-b); }
 
-.compare { position: relative; grid-column: -2; padding-inline: 0; color: var(--muted-foreground); font-size: 0.75rem; }
-.compare[aria-pressed=true] { border-color: var(--pick-b); background: var(--pick-b); color: var(--background); }
+.compare {
+  position: relative;
+  grid-column: -2;
+  padding-inline: 0;
+  color: var(--muted-foreground);
+  font-size: 0.75rem;
+}
+
+.compare[aria-pressed=true] {
+  border-color: var(--pick-b);
+  background: var(--pick-b);
+  color: var(--background);
+}
 
 /* These stay above the stretched title, so that their tooltips show. */
 .grade, .tie { position: relative; cursor: help; }
 
-.grade { border-radius: 1rem; font-size: 0.6875rem; font-weight: 600; line-height: 1.25rem; text-align: center; }
+.grade {
+  border-radius: 1rem;
+  font-size: 0.6875rem;
+  font-weight: 600;
+  line-height: 1.25rem;
+  text-align: center;
+}
+
 .grade-3 { background: var(--gain); color: var(--card); }
 .grade-2 { background: color-mix(in srgb, var(--gain) 14%, transparent); color: var(--gain); }
 .grade-1 { background: color-mix(in srgb, var(--foreground) 8%, transparent); }
@@ -77,8 +101,9 @@ h2 { margin: 0.875rem 0 0.375rem; }
 .trouble { grid-column: 2 / -1; margin: 0; color: var(--muted-foreground); font-size: 0.8125rem; }
 .why code { background: color-mix(in srgb, var(--loss) 10%, transparent); color: var(--loss); }
 
-@container (max-width: 32rem) {
+@container (max-width: 29rem) {
   ol, ul { grid-template-columns: 1.875rem 3.75rem minmax(0, 1fr) 5.125rem; }
   .summary { grid-column: 2 / -1; }
   .grade { grid-column: 2; }
+  .outcome { align-content: center; min-height: 2.125rem; }
 }

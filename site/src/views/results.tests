@@ -18,6 +18,9 @@ test "the first screen ranks the first search, and judges them all" {
 test "a result that lacks a feature is set aside, with the term that failed" {
   tab = open_tab("/")
   expect tab.texts(css(".set-aside .title")) == ["Grandma Ilse's starter notes"]
+
+  // In all the searches, two results have no age_days, and one has no clicks.
+  expect tab.texts(css(".unscored")) == ["3 of 48 set aside"]
   expect tab.texts(css(".why")) == ["1.5 * decay(age_days, 90) fails, since age_days is missing."]
 
   tab.click(css(".query", text: "aurora tonight"))

@@ -1,13 +1,21 @@
-.searches { display: grid; grid-template-columns: minmax(0, 1fr); gap: 0.75rem; container-type: inline-size; }
+.searches {
+  display: grid;
+  grid-template-columns: minmax(0, 1fr);
+  gap: 0.75rem;
+  container-type: inline-size;
+}
 
 .searches :global([role=tablist]) {
   display: grid;
-  grid-template-columns: repeat(auto-fill, minmax(min(6.25rem, 30%), 1fr));
+  grid-template-columns: repeat(auto-fit, minmax(5.75rem, 1fr));
+  grid-auto-rows: max-content;
   gap: 0.375rem;
-  margin: 0;
+  max-height: 10.5rem;
+  margin: -2px;
+  padding: 2px;
   border: 0;
   box-shadow: none;
-  overflow: visible;
+  overflow: auto;
 }
 
 .searches :global([role=tab]) {
@@ -18,7 +26,7 @@
   gap: 0.25rem;
   height: auto;
   margin: 0;
-  padding: 0.5rem;
+  padding: 0.4375rem;
   border: 1px solid var(--border);
   border-radius: var(--radius);
   background: var(--card);
@@ -35,5 +43,13 @@
 .searches :global([role=tabpanel]) { margin: 0; padding: 0; }
 
 .query { font-size: 0.75rem; line-height: 1.2; overflow-wrap: anywhere; }
-.figures { font-size: 0.6875rem; display: flex; flex-wrap: wrap; align-items: baseline; justify-content: space-between; }
+
+.figures {
+  font-size: 0.6875rem;
+  display: flex;
+  flex-wrap: wrap;
+  align-items: baseline;
+  justify-content: space-between;
+}
+
 .quality { color: var(--foreground); font-size: 0.9375rem; }

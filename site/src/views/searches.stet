@@ -1,5 +1,6 @@
 import widgets/tabs
 
+import ../rules/ranking
 import ../state/focus
 import ../state/pad
 import ./change { Change }
@@ -9,8 +10,14 @@ import ./results { Results }
 pub view Searches() {
   live indexes = List<Size>.filled_by(pad.data.searches.size, i => i)
 
+  // Setting a bad result aside can raise the quality, so this is shown beside it.
+  live set_aside = ranking.count_set_aside(pad.formula, pad.data.searches)
+
   <div class="toolbar">
-    <h2 class="caption">"Searches, and the quality of each"</h2>
+    <h2 class="caption">"Quality by search"</h2>
+    if @set_aside > 0 {
+      <small class="loss unscored">"{@set_aside} of {pad.data.result_count()} set aside"</small>
+    }
     <DataSheet/>
   </div>
   <section class="searches">

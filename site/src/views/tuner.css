@@ -1,16 +1,3 @@
-.invitation {
-  display: flex;
-  align-items: center;
-  justify-content: center;
-  gap: 0.5rem;
-  margin: auto 0 0;
-  padding: 0.625rem;
-  border: 1px dashed var(--input);
-  border-radius: var(--radius);
-  color: var(--muted-foreground);
-  font-size: 0.8125rem;
-}
-
 .tuner {
   position: sticky;
   bottom: 0;
@@ -24,9 +11,16 @@
 }
 
 header { display: flex; flex-wrap: wrap; align-items: center; gap: 0.375rem; }
-hgroup { display: flex; flex: 1 1 12rem; align-items: baseline; gap: 0.5rem; min-width: 0; white-space: nowrap; }
-h2 { margin: 0; font: 700 1rem var(--font-mono); }
-hgroup p { margin: 0; overflow: hidden; font: 0.75rem var(--font-mono); text-overflow: ellipsis; }
+hgroup { display: flex; flex: 1 1 17rem; align-items: baseline; gap: 0.5rem; min-width: 0; }
+h2 { flex: none; margin: 0; font: 700 1rem var(--font-mono); }
+
+hgroup p {
+  margin: 0;
+  overflow: hidden;
+  font: 0.75rem var(--font-mono);
+  text-overflow: ellipsis;
+  white-space: nowrap;
+}
 
 .slider, .lanes { overflow-y: auto; scrollbar-gutter: stable; scrollbar-width: thin; }
 .lanes { max-height: 32dvh; }
@@ -44,13 +38,29 @@ hgroup p { margin: 0; overflow: hidden; font: 0.75rem var(--font-mono); text-ove
 .slider input { width: calc(100% + 16px); max-width: none; margin: 0 -8px; }
 .slider span:last-child, .lane > b { text-align: start; }
 
-.name { all: unset; overflow: hidden; text-align: start; text-overflow: ellipsis; white-space: nowrap; cursor: pointer; }
+.name {
+  all: unset;
+  overflow: hidden;
+  text-align: start;
+  text-overflow: ellipsis;
+  white-space: nowrap;
+  cursor: pointer;
+}
+
 .name:hover, .name:focus-visible { text-decoration: underline; }
 .name[aria-pressed=true] { color: var(--primary-text); font-weight: 600; }
 
 .lane:nth-child(odd) svg { background: var(--desk); }
 .lane:last-child { font-weight: 700; }
-.lane svg { width: 100%; height: clamp(1.25rem, 3.6dvh, 2.75rem); cursor: ew-resize; touch-action: pan-y; user-select: none; }
+
+.lane svg {
+  width: 100%;
+  height: clamp(1.25rem, 3.6dvh, 2.75rem);
+  cursor: ew-resize;
+  touch-action: pan-y;
+  user-select: none;
+}
+
 polygon { fill: currentColor; opacity: 0.7; }
 .axes { stroke: var(--input); stroke-width: 0.5px; vector-effect: non-scaling-stroke; }
 line { stroke: var(--foreground); stroke-width: 1.5px; vector-effect: non-scaling-stroke; }

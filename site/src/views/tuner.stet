@@ -1,6 +1,4 @@
 // Shows which searches gain or suffer at each value of the constant that's being scrubbed.
-import icons { Icon }
-
 import ../rules/dial { Dial, last_stop }
 import ../rules/number
 import ../rules/quality { Quality, Report }
@@ -10,13 +8,7 @@ import ../state/scrub
 import ./change { Change }
 
 pub view Tuner() {
-  match scrub.current {
-    some(turning) => <Sweep turning={turning}/>
-    none => <p class="invitation">
-      <Icon name={icons.move_horizontal}/>
-      "Click or drag a boxed number in the breakdown to see which searches gain or suffer."
-    </p>
-  }
+  if scrub.current is some(turning) { <Sweep turning={turning}/> }
 }
 
 view Sweep(turning: Dial) {
