@@ -46,7 +46,13 @@ task follow_window_width {
 view Page() {
   var listener = shortcuts.Listener()
 
-  <div class="workpad" on.keydown={if @listener.press(event, commands) is some(id) { run(id) }}>
+  // In the editor, Escape is how Tab is freed to move the focus.
+  fn press(event: KeyEvent) {
+    if event.in_text_field { return }
+    if @listener.press(event, commands) is some(id) { run(id) }
+  }
+
+  <div class="workpad" on.keydown={press(event)}>
     <TopBar/>
     if @is_narrow { <OneColumn/> } else { <SideBySide/> }
     <tooltips.Tooltips/>

@@ -1,4 +1,4 @@
-import test_tabs { css, open_tab }
+import test_tabs { css, open_blank_tab, open_tab }
 
 with test_tabs
 
@@ -46,4 +46,23 @@ test "a scrub never overwrites what's typed after it began" {
   tab.type("Formula", "2 * clicks + (")
   tab.press_in(css(".constant"), each("escape", "right"))
   expect tab.value("Formula") == "2 * clicks + ("
+}
+
+test "an Escape that's meant for the editor, a menu or a dialog doesn't undo a scrub" {
+  tab = open_tab("/")
+  tab.press_in(css(weight), "right")
+  tab.click(each("Formula", "Examples", "Reference"))
+  tab.press("escape")
+  expect tab.texts(css(weight)) == ["1.55"]
+}
+
+test "a finger that scrolls the page from a constant leaves it as it was" {
+  tab = open_blank_tab()
+  tab.add_touch_screen()
+  tab.visit("/")
+  tab.finger_down(css(weight), 5, 5)
+  tab.finger_move(css(weight), 11, -60)
+  tab.finger_move(css(weight), 25, -120)
+  tab.finger_up()
+  expect tab.texts(css(weight)) == ["1.5"]
 }

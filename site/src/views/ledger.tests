@@ -1,5 +1,8 @@
 import test_tabs { css, open_tab }
 
+import ../rules/number { Number }
+import ../rules/recipes { Recipe }
+
 with test_tabs
 
 test "the top result starts out selected, with a value above every part" {
@@ -51,4 +54,20 @@ test "the deepest formula can be drawn, and one that would overflow the stack is
   expect tab.count(css(".value")) == 40 and tab.texts(css(".total")) == ["4.8000"]
   tab.paste("Formula", " * 1".repeat(160))
   expect tab.has_text(css("#mistake"), "This is nested too deeply.")
+}
+
+test "under every example, the shares on the screen add up to each score in the list" {
+  set_time_limit(120s)
+  tab = open_tab("/")
+  for recipe in Recipe.all {
+    tab.click("Examples")
+    tab.click(recipe.title)
+    scores = tab.texts(css(".results .score"))
+    expect not scores.is_empty()
+    for place, title in tab.texts(css(".results .title")) {
+      tab.press_in(css(".title", text: title), "enter")
+      shares = tab.texts(css(".share")).map(it => Number.read(it) else panic("a share is a number"))
+      expect "{shares.sum()}" == scores[place] and tab.texts(css(".total")) == [scores[place]]
+    }
+  }
 }
