@@ -14,8 +14,8 @@ test "two results are compared term by term" {
     == "A is ahead by 0.5691. It gains most, 1.14, from 2 * body_match. "
       + "B wins back 1.4768 on 1.5 * decay(age_days, 90). "
       + "With A's body_match, B would score 8.4712."
-  expect tab.attribute(css(".term-2 .tug rect"), "x") == "50"
-  expect tab.attribute(css(".term-1 .tug rect"), "x")?.starts_with("11.40") == true
+  expect tab.attribute(css(".term-2 .tug rect.pick-b"), "x") == "50"
+  expect tab.attribute(css(".term-1 .tug rect.pick-a"), "x")?.starts_with("11.40") == true
 }
 
 test "a part where they agree has one value, and one where they differ has two" {
@@ -52,4 +52,11 @@ test "a comparison ends at a second click, another result or another search" {
   }
 
   expect tab.count(css(".picked")) == 1 and tab.count(css(".explanation")) == 0
+}
+
+test "a click with Shift compares too" {
+  tab = open_tab("/")
+  tab.key_down("shift")
+  tab.click(kits)
+  expect tab.texts(css(".total")) == ["7.9003", "7.3312"]
 }

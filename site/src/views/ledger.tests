@@ -71,3 +71,11 @@ test "under every example, the shares on the screen add up to each score in the 
     }
   }
 }
+
+test "the formula is drawn as it was written" {
+  tab = open_tab("/")
+  expect tab.texts(css(".sign")).join(" ") == "+ + + + + − ="
+  expect tab.texts(css(".term-3 .words, .term-3 .constant")).join(" ")
+    == "0.6 * cap( log( 1 + clicks ) , 4 )"
+  expect tab.texts(css(".term-4 .words, .term-4 .constant")).join(" ") == "0.2 * ( rating ?? 3 )"
+}
