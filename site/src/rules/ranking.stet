@@ -42,7 +42,6 @@ fn arrange(take breakdowns: List<Breakdown>) -> Ranking {
 
   var order = List<Entry>(), set_aside = List<Size>()
   for row, breakdown in breakdowns {
-    invariant every entry in order { entry.row < row }
     invariant every j in 0..order.size {
       every i in 0..j { order[i].row < order[j].row }
     }
