@@ -32,6 +32,46 @@ test "the term that fails is marked, down to the part where it began" {
   expect tab.texts(css(".total")) == ["none"]
 }
 
+const undated = "Grandma Ilse's starter notes"
+const unrated = "Rye or wheat for a sourdough starter?"
+
+test "a term is marked if it fails for A alone, for B alone, or for both" {
+  tab = open_tab("/")
+  tab.click(undated)
+  tab.click("Compare with {unrated}")
+  tab.type("Formula", "age_days + clicks - rating + 1 / official")
+  expect tab.texts(css(".failing .feature .words")) == ["age_days", "rating", "official"]
+  expect tab.texts(css(".share"))
+    == ["fails", "240.0000", "310.0000", "870.0000", "-4.6000", "fails", "fails", "fails"]
+  expect tab.texts(css(".value.pick-a")) == ["missing", "310", "4.6", "undefined", "0"]
+  expect tab.texts(css(".value.pick-b")) == ["240", "870", "missing"]
+  expect tab.texts(css(".origin")) == ["missing", "missing", "undefined"]
+}
+
+test "a term stays marked beside a result that has a score" {
+  tab = open_tab("/")
+  (first, second) = each((undated, unrated), (unrated, undated))
+  tab.click(first)
+  tab.click("Compare with {second}")
+  expect tab.texts(css(".failing .feature .words")) == ["age_days"]
+  expect tab.texts(css(".total")).map(it => it == "none") == [first == undated, second == undated]
+}
+
+test "each kind of failure is named above its part, and in the list" {
+  tab = open_tab("/")
+  for (term, label, reason) in [
+    ("1 / official", "undefined", "it divides by zero"),
+    ("ln(official)", "undefined", "a logarithm needs a number above 0"),
+    ("sqrt(-spam)", "undefined", "it takes a root of a negative number"),
+    ("decay(1, official)", "undefined", "the halfway point has to be above 0"),
+    ("clicks ^ 9", "too large", "a value is beyond 100 billion"),
+  ] {
+    tab.type("Formula", "1 + {term}")
+    expect tab.texts(css(".failing .origin")) == [label]
+    expect tab.texts(css(".selected .why")) == ["{term} fails, since {reason}."]
+  }
+}
+
 test "a feature that has a fallback still shows as missing" {
   tab = open_tab("/")
   tab.click("Rye or wheat for a sourdough starter?")
