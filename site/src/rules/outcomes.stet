@@ -42,6 +42,8 @@ pub fn outcome_of(step: Step, part: Size, earlier: [Outcome], features: Features
     }
     :binary(operator, a, b) => match (earlier[a], earlier[b]) {
       (:value(x), :value(y)) => blame(part, operator.apply(x, y))
+      // Bad arithmetic outranks a missing feature, or a `??` further out would hide it.
+      (_, :failed(fault)) if earlier[a].is_missing() and not earlier[b].is_missing() => :failed(fault)
       (:failed(fault), _) | (_, :failed(fault)) => :failed(fault)
     }
     :fallback(preferred, otherwise) => if earlier[preferred].is_missing() {

@@ -72,6 +72,11 @@ test "a fallback doesn't hide bad arithmetic" {
   expect verdict_on("2 * (a / zero) ?? 1") == "term 0, at a / zero: it divides by zero"
 }
 
+test "bad arithmetic isn't hidden by a missing feature on either side of it" {
+  sum = each("gone + a / zero", "a / zero + gone")
+  expect verdict_on("({sum}) ?? 1") == "term 0, at a / zero: it divides by zero"
+}
+
 test "parts that weren't needed are told apart" {
   expect unused_parts("if a then 1 else 2 * gone") == ["2", "gone", "2 * gone"]
   expect unused_parts("if gone then 1 else 2") == ["1", "2"]
