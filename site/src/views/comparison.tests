@@ -18,6 +18,18 @@ test "two results are compared term by term" {
   expect tab.attribute(css(".term-1 .tug rect.pick-a"), "x")?.starts_with("11.40") == true
 }
 
+test "picking the two in the other order only swaps the letters" {
+  tab = open_tab("/")
+  tab.click(kits)
+  tab.click("Compare with A sourdough starter in seven days")
+  expect tab.texts(css(".advantage"))
+    == ["A +0.1500", "B +1.1400", "A +1.4768", "B +0.7159", "B +0.3400", "even", "B +0.5691"]
+  expect tab.texts(css(".explanation"))[0]
+    == "B is ahead by 0.5691. It gains most, 1.14, from 2 * body_match. "
+      + "A wins back 1.4768 on 1.5 * decay(age_days, 90). "
+      + "With B's body_match, A would score 8.4712."
+}
+
 test "a part where they agree has one value, and one where they differ has two" {
   tab = open_tab("/")
   tab.click("Compare with {kits}")
@@ -33,6 +45,38 @@ test "the explanation follows the formula" {
   tab.type("Formula", "official")
   expect tab.texts(css(".explanation"))
     == ["They tie. B goes first because it comes earlier in the data."]
+}
+
+test "the sentence about a tie names the result that's higher in the list" {
+  tab = open_tab("/")
+  later = "Ten things to bake with discard"
+  (a, b, first, second) = each((kits, later, "A", "B"), (later, kits, "B", "A"))
+  tab.click(a)
+  tab.click("Compare with {b}")
+  tab.type("Formula", "official")
+  expect tab.texts(css(".explanation"))
+    == ["They tie. {first} goes first because it comes earlier in the data."]
+  expect tab.texts(css(".results .selected .title")) == [kits, later]
+  expect tab.texts(css(".results .letter")).map(it => it.upper_ascii()) == [first, second]
+}
+
+test "the smallest lead isn't called a tie" {
+  tab = open_tab("/")
+  tab.click("Compare with {kits}")
+  (sign, leader) = each(("+", "B"), ("-", "A"))
+  tab.type("Formula", "{sign}0.0001 * (spam > 0.5)")
+  expect tab.texts(css(".explanation"))[0].starts_with("{leader} is ahead by 0.0001.")
+  expect tab.texts(css(".advantage")) == ["{leader} +0.0001", "{leader} +0.0001"]
+  expect tab.count(css(".tie")) == 7
+}
+
+test "the sentence says which of the two can't be scored" {
+  tab = open_tab("/")
+  tab.click("Grandma Ilse's starter notes")
+  tab.click("Compare with {kits}")
+  expect tab.texts(css(".explanation")) == ["A can't be scored, so there's no gap to explain."]
+  tab.type("Formula", "1 / official")
+  expect tab.texts(css(".explanation")) == ["Neither can be scored, so there's no gap to explain."]
 }
 
 test "no gap is made up for a result that's set aside" {
