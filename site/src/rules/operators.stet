@@ -1,5 +1,6 @@
 // The arithmetic of a formula. Each operator rounds its answer to four places, with halves going
 // away from zero, or else says why it has no answer.
+import ./arithmetic { is_ratio, is_right_for_one, is_right_for_two }
 import ./number { Number, Value }
 
 pub type Unary = negate | invert | log | ln | sqrt | abs
@@ -50,6 +51,9 @@ pub fn truth(holds: Bool) -> Value {
 }
 
 pub fn Unary.apply(self, x: Value) -> Answer {
+  claim is_right_for_one(result, self, x)
+  claim never panics
+
   match self {
     :negate => in_range(-x)
     :invert => :value(truth(x == 0))
@@ -63,6 +67,9 @@ pub fn Unary.apply(self, x: Value) -> Answer {
 }
 
 pub fn Binary.apply(self, x: Value, y: Value) -> Answer {
+  claim is_right_for_two(result, self, x, y)
+  claim never panics
+
   match self {
     :add => in_range(x + y)
     :subtract => in_range(x - y)
@@ -88,7 +95,10 @@ pub fn Binary.is_comparison(self) -> Bool {
   self is :below | :at_most | :above | :at_least | :equal | :unequal
 }
 
-fn quotient(x: Number, y: Number) -> Answer {
+fn quotient(x: Value, y: Number) -> Answer {
+  proved require y >= -2 * number.largest
+  claim is_ratio(result, x.units * 10_000, y.units)
+
   if y == 0 { return :undefined(:division_by_zero) }
   (top, bottom) = if y < 0 { (-x, -y) } else { (x, y) }
   in_range(Number.from_ratio(top.units, bottom.units, :half_up))

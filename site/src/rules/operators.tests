@@ -57,3 +57,49 @@ test "no operator panics, or blames a feature" (unary: Unary, binary: Binary, x:
   expect unary.apply(x) is not :undefined(:missing(_))
   expect binary.apply(x, y) is not :undefined(:missing(_))
 }
+
+// No claim gives the digits of these, which come from floats. The answers here were worked out to
+// sixty digits by a separate program.
+test "logarithms, from the smallest value to the largest" {
+  expect Unary.log.apply(0.0001) == :value(-4)
+  expect Unary.log.apply(0.9999) == :value(0)
+  expect Unary.log.apply(1) == :value(0)
+  expect Unary.log.apply(48001) == :value(4.6813)
+  expect Unary.log.apply(99999999999.9999) == :value(11)
+  expect Unary.ln.apply(0.0001) == :value(-9.2103)
+  expect Unary.ln.apply(0.9999) == :value(-0.0001)
+  expect Unary.ln.apply(1) == :value(0)
+  expect Unary.ln.apply(48001) == :value(10.779)
+  expect Unary.ln.apply(99999999999.9999) == :value(25.3284)
+}
+
+test "powers and curves, of zero, negative and extreme values" {
+  expect Binary.power.apply(0, 2) == :value(0)
+  expect Binary.power.apply(-2, 3) == :value(-8)
+  expect Binary.power.apply(-2, -2) == :value(0.25)
+  expect Binary.power.apply(7, 0) == :value(1)
+  expect Binary.power.apply(7, 0.3) == :value(1.7928)
+  expect Binary.power.apply(0.5, 5) == :value(0.0313)
+  expect Binary.power.apply(-0.5, 5) == :value(-0.0313)
+  expect Binary.power.apply(10, 11) == :value(100000000000)
+  expect Binary.power.apply(10, -400) == :value(0)
+  expect Binary.power.apply(99999999999.9999, 1) == :value(99999999999.9999)
+  expect Binary.decay.apply(0, 30) == :value(1)
+  expect Binary.decay.apply(7, 90) == :value(0.9475)
+  expect Binary.decay.apply(-60, 30) == :value(4)
+  expect Binary.decay.apply(150, 30) == :value(0.0313)
+  expect Binary.decay.apply(99999999999, 0.0001) == :value(0)
+  expect Binary.gauss.apply(0, 30) == :value(1)
+  expect Binary.gauss.apply(7, 90) == :value(0.9958)
+  expect Binary.gauss.apply(-60, 30) == :value(0.0625)
+  expect Binary.gauss.apply(99999999999, 0.0001) == :value(0)
+  expect Binary.power.apply(0, 0) == :value(1)
+  expect Binary.decay.apply(-37, 1) == :undefined(:too_large)
+}
+
+test "a square root is the nearest one that has four places" (value: Value) {
+  x = Number(value).abs()
+  :value(root) = Unary.sqrt.apply(x) else panic("it isn't negative")
+  (low, high) = (i128(max(2 * root.units - 1, 0)), i128(2 * root.units + 1))
+  expect low * low <= 40_000 * i128(x.units) < high * high
+}
