@@ -1,7 +1,8 @@
 // The harm that a missing feature could do is a score that rests on a value nobody supplied. This
 // proves that it can't happen, without saying how missing features are handled.
 import ./formula { Formula }
-import ./outcomes { Features, Outcome, is_worked_out }
+import ./meaning { is_worked_out }
+import ./outcomes { Features, Outcome }
 import ./score { Breakdown }
 
 // Whether the formula has no `??` and no `has`, which are its ways to speak of a missing feature.

@@ -1,5 +1,6 @@
 // Works out the value of every part of a formula for one result.
 import ./formula { Formula, Step }
+import ./meaning { is_worked_out, meaning_of, only_inputs_matter }
 import ./number { Value }
 import ./operators { Answer, Reason, truth }
 
@@ -11,24 +12,32 @@ pub data Fault { part: Size, reason: Reason }
 
 pub type Outcome = value(Value) | failed(Fault)
 
-// Each outcome follows from the result's features and from the outcomes of the part's own inputs.
-pub spec fn is_worked_out(formula: Formula, features: Features, outcomes: [Outcome]) -> Bool {
-  outcomes.size == formula.parts.size and every i in 0..outcomes.size {
-    outcomes[i] == outcome_of(formula.parts[i].step, i, outcomes, features)
-  }
-}
-
 // Both branches of a condition are worked out, and the one that isn't taken is then ignored.
 pub fn work_out(formula: Formula, features: Features) -> List<Outcome> {
   claim is_worked_out(formula, features, result)
 
   var outcomes = List<Outcome>()
-  for i, part in formula.parts { outcomes.push(outcome_of(part.step, i, outcomes, features)) }
+  for i, part in formula.parts {
+    invariant outcomes.size == i and every done in 0..i {
+      outcomes[done] == meaning_of(formula.parts[done].step, done, outcomes, features)
+    }
+
+    spec before = outcomes
+    outcomes.push(outcome_of(part.step, i, outcomes, features))
+    prove every done in 0..=i {
+      outcomes[done] == meaning_of(formula.parts[done].step, done, outcomes, features)
+    } by {
+      only_inputs_matter(formula.parts[done].step, done, before, outcomes, features)
+    }
+  }
 
   outcomes
 }
 
-pub fn outcome_of(step: Step, part: Size, earlier: [Outcome], features: Features) -> Outcome {
+fn outcome_of(step: Step, part: Size, earlier: [Outcome], features: Features) -> Outcome {
+  proved require every input in step.inputs() { input < earlier.size }
+  claim result == meaning_of(step, part, earlier, features)
+
   match step {
     :constant(value) => :value(value)
     :feature(name) => match features.get(name) {
@@ -43,7 +52,8 @@ pub fn outcome_of(step: Step, part: Size, earlier: [Outcome], features: Features
     :binary(operator, a, b) => match (earlier[a], earlier[b]) {
       (:value(x), :value(y)) => blame(part, operator.apply(x, y))
       // Bad arithmetic outranks a missing feature, or a `??` further out would hide it.
-      (_, :failed(fault)) if earlier[a].is_missing() and not earlier[b].is_missing() => :failed(fault)
+      (_, :failed(fault)) if earlier[a].is_missing() and not earlier[b].is_missing() =>
+        :failed(fault)
       (:failed(fault), _) | (_, :failed(fault)) => :failed(fault)
     }
     :fallback(preferred, otherwise) => if earlier[preferred].is_missing() {

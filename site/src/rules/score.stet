@@ -1,7 +1,8 @@
 // Adds up the terms of a formula for one result.
 import ./formula { Formula, Term }
+import ./meaning { is_worked_out }
 import ./number { Number }
-import ./outcomes { Fault, Features, Outcome, is_worked_out, work_out }
+import ./outcomes { Fault, Features, Outcome, work_out }
 
 // `shares` has what each term adds to the score, with its sign.
 pub type Score { pub readonly shares: List<Number>, pub readonly total: Number }
