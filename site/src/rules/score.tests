@@ -1,9 +1,9 @@
 import ./number
 import ./parser
 
-// This result has a = 2 and zero = 0, and lacks the feature `gone`.
+// This result has a = 2 and zero = 0, and lacks the features `gone` and `lost`.
 fn sample(text: Str) -> (Formula, Breakdown) {
-  read = parser.parse(text, ["a", "zero", "gone"])
+  read = parser.parse(text, ["a", "zero", "gone", "lost"])
   var features = Features()
   features["a"] = 2
   features["zero"] = 0
@@ -61,6 +61,19 @@ test "a formula can say what to do without a feature" {
   expect verdict_on("log(gone) ?? 0.5") == "0.5"
   expect verdict_on("if has(gone) then gone else 7") == "7"
   expect verdict_on("(has(gone) and gone > 1)") == "0"
+}
+
+test "a stand-in that's missing too sets the result aside" {
+  expect verdict_on("a + gone ?? lost") == "term 1, at lost: lost is missing"
+  expect verdict_on("gone ?? (0 * lost)") == "term 0, at lost: lost is missing"
+  expect verdict_on("if has(gone) then gone else lost") == "term 0, at lost: lost is missing"
+  expect verdict_on("gone ?? lost ?? 3") == "3"
+  expect verdict_on("a ?? lost") == "2"
+}
+
+test "a fallback covers only the place where it's written" {
+  expect verdict_on("gone ?? 3 + gone") == "term 1, at gone: gone is missing"
+  expect verdict_on("has(gone) * gone") == "term 0, at gone: gone is missing"
 }
 
 test "a feature that's zero isn't missing" {

@@ -1,0 +1,17 @@
+import ./dataset
+import ./examples { formula_of }
+import ./parser
+import ./recipes
+
+// The proof would be worth nothing if real formulas didn't meet its condition.
+test "the proof covers every feature of the starting formula but the one that has a fallback" {
+  features = dataset.sample().features
+  starter = parser.parse(recipes.starter, features)
+  claim is_silent_on(starter, features.filter(name => name != "rating"))
+  claim not is_silent_on(starter, ["rating"])
+}
+
+test "the proof covers a stand-in" {
+  claim is_silent_on(formula_of("log(x) ?? y"), ["y"])
+  claim not is_silent_on(formula_of("log(x) ?? y"), ["x"])
+}
