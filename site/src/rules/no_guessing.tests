@@ -7,7 +7,8 @@ import ./recipes
 test "the proof covers every feature of the starting formula but the one that has a fallback" {
   features = dataset.sample().features
   starter = parser.parse(recipes.starter, features)
-  claim is_silent_on(starter, features.filter(name => name != "rating"))
+  others = features.filter(name => name != "rating")
+  claim is_silent_on(starter, others)
   claim not is_silent_on(starter, ["rating"])
 }
 

@@ -86,17 +86,60 @@ fn as_condition(outcome: Outcome) -> Outcome { branch(outcome, :value(1), :value
 // Says of each part whether it was needed. A branch that wasn't taken isn't, and nor is a fallback
 // for a feature that was there.
 pub fn parts_in_use(formula: Formula, outcomes: [Outcome]) -> List<Bool> {
+  require outcomes.size == formula.parts.size
+  claim is_traced(formula, outcomes, result)
+
   var is_used = List.filled(formula.parts.size, false)
-  for term in formula.terms { is_used[term.part] = true }
+  for at, term in formula.terms {
+    invariant is_used.size == outcomes.size and every i in 0..is_used.size {
+      is_used[i] == any done in 0..at { formula.terms[done].part == i }
+    }
+
+    is_used[term.part] = true
+  }
+
   for i, part in reverse formula.parts {
+    invariant is_traced_from(i, formula, outcomes, is_used)
+
     if not is_used[i] { continue }
-    for input in inputs_in_use(part.step, outcomes) { is_used[input] = true }
+    spec before = is_used
+    needed = inputs_in_use(part.step, outcomes)
+    for at, input in needed {
+      invariant is_used.size == before.size
+        and every j in 0..is_used.size { is_used[j] == (before[j] or needed[..at].has(j)) }
+
+      is_used[input] = true
+    }
+
+    prove every j in 0..is_used.size { is_used[j] == (before[j] or needed.has(j)) }
+    prove every j in i..is_used.size { is_used[j] == before[j] }
   }
 
   is_used
 }
 
-fn inputs_in_use(step: Step, outcomes: [Outcome]) -> List<Size> {
+// A part is in use just if it's a term, or a part that's in use needed it.
+pub spec fn is_traced(formula: Formula, outcomes: [Outcome], is_used: [Bool]) -> Bool {
+  is_traced_from(0, formula, outcomes, is_used)
+}
+
+spec fn is_traced_from(
+  first: Size,
+  formula: Formula,
+  outcomes: [Outcome],
+  is_used: [Bool],
+) -> Bool {
+  is_used.size == formula.parts.size == outcomes.size and every part in 0..is_used.size {
+    is_used[part]
+      == ((any term in formula.terms { term.part == part }) or any user in first..is_used.size {
+        is_used[user] and inputs_in_use(formula.parts[user].step, outcomes).has(part)
+      })
+  }
+}
+
+pub fn inputs_in_use(step: Step, outcomes: [Outcome]) -> List<Size> {
+  claim every input in result { step.inputs().has(input) }
+
   match step {
     :fallback(preferred, _) if not outcomes[preferred].is_missing() => [preferred]
     :both(a, _) if as_condition(outcomes[a]) != :value(1) => [a]
