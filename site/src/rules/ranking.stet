@@ -26,6 +26,11 @@ pub type Ranking {
       @set_aside.has(row)
     }
   }
+  // Those that are set aside are listed once each, in the order of their rows.
+  claim every later in 0..@set_aside.size {
+    @set_aside[later] < @breakdowns.size
+      and every earlier in 0..later { @set_aside[earlier] < @set_aside[later] }
+  }
 
 spec fn goes_before(a: Entry, b: Entry) -> Bool {
   a.total > b.total or (a.total == b.total and a.row < b.row)
@@ -57,9 +62,34 @@ fn arrange(take breakdowns: List<Breakdown>) -> Ranking {
 }
 
 // Places count from 0. A result that's set aside has none.
-pub fn Ranking.place_of(self, row: Size) -> Size? { @order.find_where(entry => entry.row == row) }
+pub fn Ranking.place_of(self, row: Size) -> Size? {
+  claim match result {
+    some(place) => @order[place].row == row
+    none => every entry in @order { entry.row != row }
+  }
+
+  @order.find_where(entry => entry.row == row)
+}
+
+// Two results that tie under two formulas are in the same order under both, whatever else moved.
+pub proof fn ties_never_swap(before: Ranking, after: Ranking, upper: Size, lower: Size) {
+  require upper < lower < before.order.size, before.order[upper].total == before.order[lower].total
+  claim every i in 0..after.order.size {
+    every j in 0..after.order.size {
+      if after.order[i].row == before.order[upper].row
+          and after.order[j].row == before.order[lower].row
+          and after.order[i].total == after.order[j].total {
+        i < j
+      }
+    }
+  }
+}
 
 pub fn Ranking.is_tied(self, entry: Entry) -> Bool {
+  claim result == any row in 0..@breakdowns.size {
+    row != entry.row and @breakdowns[row].score()?.total == entry.total
+  }
+
   @order.any(other => other.total == entry.total and other.row != entry.row)
 }
 
