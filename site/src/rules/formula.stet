@@ -50,6 +50,8 @@ pub type Formula {
     every input in @parts[i].step.inputs() { input < i }
   }
   claim every term in @terms { term.part < @parts.size }
+  // This keeps a score from overflowing.
+  claim @terms.size <= max_parts
 
 pub fn Formula.new(text: Str) -> Formula { Formula { text } }
 
@@ -62,7 +64,7 @@ pub fn Formula.add_part(edit self, take part: Part) -> Size {
 }
 
 pub fn Formula.add_term(edit self, term: Term) {
-  require term.part < @parts.size
+  require term.part < @parts.size, @terms.size < max_parts
 
   @terms.push(term)
 }

@@ -1,5 +1,5 @@
 // Adds up the terms of a formula for one result.
-import ./formula { Formula, Term }
+import ./formula { Formula, Term, max_parts }
 import ./meaning { is_worked_out }
 import ./number { Number }
 import ./outcomes { Fault, Features, Outcome, work_out }
@@ -16,6 +16,7 @@ pub type Breakdown { pub readonly outcomes: List<Outcome>, pub readonly verdict:
 pub fn Breakdown.new(formula: Formula, features: Features) -> Breakdown {
   claim is_worked_out(formula, features, result.outcomes)
   claim follows_from(result.verdict, formula.terms, result.outcomes)
+  claim never panics
 
   worked = work_out(formula, features)
   Breakdown { verdict: add_up(formula.terms, worked), outcomes: worked }
@@ -35,6 +36,8 @@ pub spec fn follows_from(verdict: Verdict, terms: [Term], worked: [Outcome]) -> 
 
 // What a term adds to the score. The terms that work have a share even if another one fails.
 pub fn share_of(term: Term, worked: [Outcome]) -> Number? {
+  claim (result is none) == (worked[term.part] is :failed(_))
+
   :value(value) = worked[term.part] else return none
   if term.is_subtracted { -value } else { value }
 }
@@ -49,7 +52,9 @@ pub proof fn shares_reproduce_the_score(formula: Formula, features: Features) {
 }
 
 fn add_up(terms: [Term], worked: [Outcome]) -> Verdict {
+  proved require terms.size <= max_parts, every term in terms { term.part < worked.size }
   claim follows_from(result, terms, worked)
+  claim never panics
 
   var shares = List<Number>()
   for i, term in terms {

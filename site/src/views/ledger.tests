@@ -96,6 +96,13 @@ test "the deepest formula can be drawn, and one that would overflow the stack is
   expect tab.has_text(css("#mistake"), "This is nested too deeply.")
 }
 
+test "the longest formula's score is exact, though it has more digits than a float can hold" {
+  tab = open_tab("/")
+  tab.type("Formula", "")
+  tab.paste("Formula", "+99999999999.9999".repeat(399) + "+0.0002")
+  expect tab.count(css(".share")) == 400 and tab.texts(css(".total")) == ["39899999999999.9603"]
+}
+
 test "under every example, the shares on the screen add up to each score in the list" {
   set_time_limit(120s)
   tab = open_tab("/")
