@@ -71,6 +71,14 @@ fn feature_names(header: [Text]) -> List<Text> fails BadData {
 }
 
 fn read_result(row: [Text], names: [Text]) -> Result fails BadData {
+  // A result has just those features whose cells aren't blank.
+  claim if succeeds {
+    every name: Text {
+      result.features.has(name)
+        == any i in 0..names.size { names[i] == name and not row[3 + i].is_blank() }
+    }
+  }
+
   width = fixed_columns.size + names.size
   if row.size != width {
     fail BadData { message: "it needs {width} cells, and has {row.size}." }

@@ -22,6 +22,28 @@ test "a blank cell is missing, a zero isn't, and long fractions are rounded" {
   expect results[2].features.get("x") == 0.1235
 }
 
+type Query = tea | jam | pie
+data Line { query: Query, grade: Grade, x: Value?, y: Value? }
+
+test "each result keeps its own cells and its place in the file" (first: Line, rest: List<Line>) {
+  lines = [first] + rest
+  var text = "search,title,grade,x,y"
+  for i, line in lines {
+    text.add("\n{line.query.name},{-i},{line.grade},{cell_for(line.x)},{cell_for(line.y)}")
+  }
+
+  found = read(text)
+  expect found.result_count() == lines.size
+  for search in found.searches {
+    rows = List.filled_by(lines.size, i => i).filter(i => lines[i].query.name == search.query)
+    expect search.results.map(it => it.title) == rows.map(i => "{-i}")
+    expect search.results.map(it => (it.grade, it.features.get("x"), it.features.get("y")))
+      == rows.map(i => (lines[i].grade, lines[i].x, lines[i].y))
+  }
+}
+
+fn cell_for(feature: Value?) -> Text { feature.map(value => "{value}") else "" }
+
 test "the median leaves out what's missing" {
   expect read("{header}q,A,1,9\nq,B,1,\nq,C,1,\nr,D,1,2\nr,E,1,5").median("x") == 5
   expect read("{header}q,A,1,").median("x") is none
