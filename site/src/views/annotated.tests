@@ -1,3 +1,5 @@
+import test_tabs { BrowserTab, css, open_tab }
+
 import ../rules/dataset
 import ../rules/model { Note, Sheet }
 import ../rules/parser
@@ -27,5 +29,60 @@ test "a random formula is read, worked out and labeled as the model says" (seed:
       == expected.notes
     expect read.terms.map(term => score.share_of(term, worked)) == expected.shares
     expect breakdown.score()?.total == expected.total()
+  }
+}
+
+fn open_model_data() -> BrowserTab {
+  tab = open_tab("/")
+  tab.click("Data")
+  tab.add_file("model.csv", "text/csv", model.csv.bytes)
+  tab.type(css("input[type=file]"), "model.csv")
+  tab.click("Close")
+  tab
+}
+
+// `values` selects what's written above the parts for one result, and `column` its figures.
+fn expect_sheet(tab: BrowserTab, values: Str, column: Str, sheet: Sheet) {
+  expect tab.texts(css(values)) == sheet.notes.map(it => it.label)
+  expect tab.texts(css("{values}.unused"))
+    == sheet.notes.filter(it => not it.is_needed).map(it => it.label)
+  expect tab.texts(css("{values}.origin"))
+    == sheet.notes.map(it => it.label).filter(it => it is "missing" | "undefined" | "too large")
+  expect tab.texts(css(".share{column}"))
+    == sheet.shares.map(it => it.map(share => "{share}") else "fails")
+  expect tab.texts(css(".total{column}")) == [sheet.total().map(total => "{total}") else "none"]
+}
+
+test "the page shows what the model does, for random formulas and every pair of results"
+    with test_tabs {
+  set_time_limit(180s)
+  tab = open_model_data()
+  results = dataset.read(model.csv).searches[0].results
+  for seed in 0..48 {
+    terms = model.random_terms(seed)
+    sheets = results.map(it => Sheet(terms, it.features))
+    (a, b) = (seed % 4, (seed + 1 + seed / 4 % 3) % 4)
+    tab.type("Formula", "")
+    tab.paste("Formula", model.text_of(terms))
+    tab.press_in(css(".title", text: results[a].title), "enter")
+    expect_sheet(tab, ".value", "", sheets[a])
+
+    tab.press_in("Compare with {results[b].title}", "enter")
+    expect_sheet(tab, ".value.pick-a", ":nth-child(1)", sheets[a])
+    expect_sheet(tab, ".value:is(.pick-b, .shared)", ":nth-child(2)", sheets[b])
+    for i in 0..terms.size {
+      has_failed = sheets[a].shares[i] is none or sheets[b].shares[i] is none
+      expect tab.is_visible(css("li.term-{i}.failing")) == has_failed
+    }
+
+    drawn = tab.texts(css("li .sign, .words, .constant")).join("").replace("−", "-")
+    expect drawn.words().list().join("") == model.text_of(terms).words().list().join("")
+
+    // The sort is stable, so ties stay in the order of their rows.
+    rows =
+      [0, 1, 2, 3].sorted_by(row => (sheets[row].total() is none, -(sheets[row].total() else 0)))
+    expect tab.texts(css(".title")) == rows.map(row => results[row].title)
+    expect tab.texts(css(".results .score"))
+      == rows.filter_map(row => sheets[row].total()).map(it => "{it}")
   }
 }

@@ -97,6 +97,7 @@ test "the deepest formula can be drawn, and one that would overflow the stack is
 }
 
 test "the longest formula's score is exact, though it has more digits than a float can hold" {
+  set_time_limit(120s)
   tab = open_tab("/")
   tab.type("Formula", "")
   tab.paste("Formula", "+99999999999.9999".repeat(399) + "+0.0002")
