@@ -73,6 +73,8 @@ test "a mistake says where it is and what to do" {
 
 test "a huge formula is refused" {
   expect complaint(each("(", "-", "(not ", "2^").repeat(5000)).ends_with("nested too deeply.")
+  expect complaint("a" + "*a".repeat(39)) == "no mistake"
+  expect complaint("a" + "*a".repeat(40)).ends_with("nested too deeply.")
   expect complaint("+a".repeat(400)) == "no mistake"
   expect complaint("+a".repeat(401)).ends_with("up to 400 parts.")
 }

@@ -42,6 +42,14 @@ test "a bad file changes nothing" {
   expect tab.texts(css(".mean")) == ["0.662"]
 }
 
+test "a file can have 250 kB, and not a byte more" {
+  tab = open_tab("/")
+  size = each(250_000, 250_001)
+  open_csv(tab, teas.trim().pad_end(size))
+  expect tab.is_visible("That file wasn't opened. It's over 250 kB.") == (size > 250_000)
+  expect tab.texts(css(".mean")) == [if size > 250_000 { "0.662" } else { "0.710" }]
+}
+
 test "the page goes on working when nothing can be saved" {
   tab = open_tab("/")
   tab.set_storage_full(true)

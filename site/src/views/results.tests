@@ -45,6 +45,7 @@ test "ties are marked, and keep their order whatever came before" {
   expect tab.texts(css(".results .title")).map(it => Text(it.first_bytes(4)))[..3]
     == ["Why ", "A so", "Wild"]
   expect tab.count(css(".tie")) == 3
+  expect tab.texts(css(".result:has(.tie) .place")) == ["1", "2", "3"]
 }
 
 test "a half-typed formula is explained, and the last order stays" {
@@ -75,4 +76,26 @@ test "a fallback is only used once it has been written into the formula" {
   tab.click("Use the median, 150")
   expect tab.value("Formula").contains("decay(age_days ?? 150, 90)")
   expect tab.count(css(".set-aside")) == 0 and tab.texts(css(".total")) == ["5.8882"]
+}
+
+test "a stand-in that's missing too is named, and can be given a fallback of its own" {
+  tab = open_tab("/")
+  tab.click(css(".query", text: "python sort list"))
+  tab.click("Lecture notes on stable sorting")
+  tab.type("Formula", "clicks ?? rating")
+  expect tab.texts(css(".set-aside .title")) == ["Lecture notes on stable sorting"]
+  expect tab.texts(css(".why")) == ["clicks ?? rating fails, since rating is missing."]
+  expect tab.texts(css(".failing .value")) == ["no value", "missing", "missing"]
+
+  tab.click("Use the median, 4.5")
+  expect tab.value("Formula") == "clicks ?? rating ?? 4.5"
+    and tab.texts(css(".total")) == ["4.5000"]
+}
+
+test "while there's a mistake, the breakdown is dimmed and no fallback is offered" {
+  tab = open_tab("/")
+  tab.type("Formula", "age_days")
+  expect tab.count(css(".offer")) == 1 and tab.count(css(".ledger.stale")) == 0
+  tab.type("Formula", "age_days + (")
+  expect tab.count(css(".offer")) == 0 and tab.count(css(".ledger.stale")) == 1
 }

@@ -13,6 +13,8 @@ test "more freshness helps the news, and hurts the rest" with test_tabs {
     == ["0.337", "0.690", "0.353", "0.849", "0.460", "0.609", "0.550"]
   expect tab.texts(css(".lane .change"))
     == ["−0.278", "+0.108", "−0.185", "+0.060", "−0.194", "−0.186", "−0.112"]
+  expect tab.texts(css(".lane:has(.change.gain) .name")) == ["aurora tonight", "budget headphones"]
+  expect tab.count(css(".lane .change.loss")) == 5
   expect tab.attribute(css(".lane:first-child line"), "x1") == "60"
 
   tab.click("Keep")
