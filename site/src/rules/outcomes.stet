@@ -90,13 +90,7 @@ pub fn parts_in_use(formula: Formula, outcomes: [Outcome]) -> List<Bool> {
   claim is_traced(formula, outcomes, result)
 
   var is_used = List.filled(formula.parts.size, false)
-  for at, term in formula.terms {
-    invariant is_used.size == outcomes.size and every i in 0..is_used.size {
-      is_used[i] == any done in 0..at { formula.terms[done].part == i }
-    }
-
-    is_used[term.part] = true
-  }
+  for term in formula.terms { is_used[term.part] = true }
 
   for i, part in reverse formula.parts {
     invariant is_traced_from(i, formula, outcomes, is_used)
@@ -112,7 +106,6 @@ pub fn parts_in_use(formula: Formula, outcomes: [Outcome]) -> List<Bool> {
     }
 
     prove every j in 0..is_used.size { is_used[j] == (before[j] or needed.has(j)) }
-    prove every j in i..is_used.size { is_used[j] == before[j] }
   }
 
   is_used

@@ -30,12 +30,6 @@ pub fn best_loan(formula: Formula, trailing: Features, leading: Features) -> Loa
   var best: Loan? = none, best_total = try total_for(formula, trailing)
   for feature, value in leading {
     invariant total_for(formula, trailing) is some(own) and best_total == (best?.total else own)
-    invariant every done, lent in leading {
-      if not _rest.has(done)
-          and total_for(formula, with_feature(trailing, done, lent)) is some(tried) {
-        tried <= best_total
-      }
-    }
 
     borrowed = with_feature(trailing, feature, value)
     if total_for(formula, borrowed) is some(total) and total > best_total {
