@@ -1,5 +1,5 @@
-// What each operator has to answer. It's stated in whole ten-thousandths, and calls none of the code
-// in operators.stet, so that a slip there can't change it too.
+// What each operator has to answer. It's stated in whole ten-thousandths, and calls none of the
+// code in operators.stet, so that a slip there can't change it too.
 import ./number { Value }
 import ./operators { Answer, Binary, Unary }
 
@@ -46,7 +46,9 @@ spec fn is_exactly(answer: Answer, units: Int) -> Bool {
   answer is :value(value) and value.units == units
 }
 
-spec fn says(answer: Answer, holds: Bool) -> Bool { is_exactly(answer, if holds { one } else { 0 }) }
+spec fn says(answer: Answer, holds: Bool) -> Bool {
+  is_exactly(answer, if holds { one } else { 0 })
+}
 
 // The nearest whole number to top / bottom, with halves going away from zero.
 pub spec fn is_ratio(answer: Answer, top: Int, bottom: Int) -> Bool {
@@ -55,9 +57,9 @@ pub spec fn is_ratio(answer: Answer, top: Int, bottom: Int) -> Bool {
 }
 
 spec fn is_nearest(answer: Answer, top: Int, bottom: Int) -> Bool {
-  :value(value) = answer else {
-    return answer == :undefined(:too_large) and 2 * top.abs() >= (2 * hundred_billion + 1) * bottom
-  }
+  :value(value) = answer
+    else return answer == :undefined(:too_large)
+      and 2 * top.abs() >= (2 * hundred_billion + 1) * bottom
 
   twice_the_error = 2 * (value.units * bottom - top)
   if top >= 0 { -bottom < twice_the_error <= bottom } else { -bottom <= twice_the_error < bottom }

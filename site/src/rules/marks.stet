@@ -62,7 +62,7 @@ pub proof fn struck_out_values_have_no_effect(
   claim worked[part] == meaning_of(formula.parts[part].step, part, other, features)
 }
 
-// In a term that has a value, the only failure that isn't struck out is a missing feature on the
+// In a result that has a score, the only failure that isn't struck out is a missing feature on the
 // left of a `??`. So bad arithmetic is never hidden, and a fallback in one place covers no other.
 pub proof fn only_a_fallback_hides_a_failure(
   formula: Formula,

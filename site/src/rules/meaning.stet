@@ -45,8 +45,17 @@ pub spec fn meaning_of(step: Step, part: Size, worked: [Outcome], features: Feat
   }
 }
 
-pub proof fn only_inputs_matter(step: Step, part: Size, one: [Outcome], other: [Outcome], features: Features) {
-  require every input in step.inputs() { input < one.size and input < other.size and one[input] == other[input] }
+pub proof fn only_inputs_matter(
+  step: Step,
+  part: Size,
+  one: [Outcome],
+  other: [Outcome],
+  features: Features,
+) {
+  require every input in step.inputs() {
+    input < one.size and input < other.size and one[input] == other[input]
+  }
+
   claim meaning_of(step, part, one, features) == meaning_of(step, part, other, features)
 }
 

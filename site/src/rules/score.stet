@@ -68,6 +68,9 @@ fn add_up(terms: [Term], worked: [Outcome]) -> Verdict {
 }
 
 pub fn Breakdown.score(self) -> read Score? {
+  // The claims about a ranking call this, so it needs one of its own.
+  claim if @verdict is :scored(it) { result == it } else { result is none }
+
   :scored(score) = @verdict else return none
   score
 }
