@@ -23,25 +23,36 @@ The formula, the baseline and your file are kept in the browser, and its tabs sh
 ## The rules that it keeps
 
 **Tied results keep a fixed order,** which is that of their rows in the data.
-- Proved: a higher score comes first, a tie goes to the earlier row, and every result is either ranked once or set aside (`ranking.stet`).
+- Proved: a higher score comes first, and a tie goes to the earlier row, so two results that tie are in the same order under any formula. Every result is either ranked once or set aside once, and counts as tied just when another has its score (`ranking.stet`).
+- Only tested: that reading a file keeps the order of its rows, and that the sentence about a tie names the result that's higher in the list.
 
-**A missing feature is never silently zero.** A formula can say what to do without one, by `rating ?? 3` or `has(rating)`. Otherwise the result is set aside with its failing term marked, as it is for a division by zero.
-- Proved: if a formula with no `??` or `has` scores a result, the score would be the same whatever its missing features turned out to be (`no_guessing.stet`).
-- Proved: a result has a score just when every term has a value, and one that's set aside names a term that failed (`score.stet`).
-- Only tested: what `??` and `has` do, that a term fails only when it should, and reading a CSV file.
+**A missing feature is never silently zero.** A formula can say what to do without one, by `rating ?? 3` or `has(rating)`.
+- Proved: a score would be the same whatever a missing feature turned out to be, unless the formula has that feature in a `has` or on the left of a `??` (`no_guessing.stet`). So `a ?? b` never guesses at b.
+- Proved: in a result that has a score, any failure that isn't struck out is a missing feature on the left of a `??`. So `rating ?? 3 + rating` still needs a rating, and `??` never hides bad arithmetic (`marks.stet`).
+- Proved: a row that's read lacks just those features whose cells are blank (`dataset.stet`).
+- Only tested: splitting a file into cells and searches, reading its numbers, and which files are accepted.
+
+**A result that can't be scored is set aside, with its failing term marked.**
+- Proved: scoring a result never panics. It has a score just when every term has a value, and otherwise it names a term that failed (`score.stet`).
+- Proved: a failure points at the part of that term where it began, and a feature that's called missing is one that the result lacks. A struck-out value has no effect on any that isn't (`marks.stet`).
+- Only tested: drawing the marks, with one result selected or two, and the words for each kind of failure.
 
 **The breakdown reproduces the score.** Every step is rounded to four decimal places, and the value that's shown is the one that the next step uses. So `1/3 + 1/3 + 1/3` is 0.9999, and a tiny value such as `1/30000` is 0.
+- Proved: each part's value follows from the values under it, including for `??`, `has` and conditions. That rule is written in `meaning.stet`, apart from the code that follows it.
+- Proved: `+`, `-`, `*`, `/`, `not`, comparisons, min (and so cap), max, abs and saturate give the right answer to four places, and fail only when they should (`arithmetic.stet`).
 - Proved: the terms' shares add up to the score exactly, and that's the score by which the result is ranked (`score.stet`, `ranking.stet`).
 - Proved: the differences between two results' terms add up to the gap between their scores (`gap.stet`).
-- Only tested: reading a formula, each operator's arithmetic, and printing a number in full.
+- Proved: the feature that's said to help the lower result most does raise its score, and no other raises it more (`what_if.stet`). Swapping a feature in is only tested.
+- Only tested: reading a formula, printing a number in full, and the answers of `^`, log, ln, sqrt, decay and gauss, which come from floats. Of those, it's just proved that they refuse a bad logarithm, square root or halfway point, and a negative power of zero.
+- Checked at run time: that the parser builds a well-formed formula of at most 400 terms, that two compared scores have the same number of terms, and that a breakdown has a value or a failure for each part.
 
-The proofs are about calls that return, and none says what the page draws. Page tests read back the scores, values, explanations, bars and charts, and compare them with figures that were worked out separately. Quality, scrubbing, Undo and saving are only tested too.
+Apart from the one about panics, the proofs are about calls that return, and none says what the page draws. For that, random formulas are compared with a plain model (`model.tests`): thousands from their text to each part's label, and 48 on the page itself, with their values, marks, scores and order. More page tests read back the explanations, bars and charts, and compare them with figures that were worked out separately. Quality, scrubbing, Undo and saving are only tested too. No test checks the styles that color a mark.
 
 ## Choices and limits
 
 - A result that's set aside still counts in the best possible order, so losing a good one costs quality. Losing a bad one can raise it, so the page shows how many are set aside.
 - A grade's gain is 2^grade − 1. A search with no relevant result has a quality of 0.
-- A failure in a branch that isn't taken does no harm. `??` stands in for a missing feature, and never for bad arithmetic.
+- A failure in a branch that isn't taken does no harm. `??` stands in for a missing feature, and never for bad arithmetic. If an operator meets both, as in `(rating + 1/0) ?? 3`, the bad arithmetic counts, and the result is set aside.
 - A value can be up to 100 billion, and a formula can have 400 parts, nested 40 deep. A file can have 500 results and 250 kB.
 
 ## The code
