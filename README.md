@@ -23,7 +23,7 @@ The formula, the baseline and your file are kept in the browser, and its tabs sh
 ## The rules that it keeps
 
 **Tied results keep a fixed order,** which is that of their rows in the data.
-- Proved: a higher score comes first, and a tie goes to the earlier row, so two results that tie are in the same order under any formula. Every result is either ranked once or set aside once, and counts as tied just when another has its score (`ranking.stet`).
+- Proved: a higher score comes first, and a tie goes to the earlier row, so two results are in the same order under every formula that ties them. Every result is either ranked once or set aside once, and counts as tied just when another has its score (`ranking.stet`).
 - Only tested: that reading a file keeps the order of its rows, and that the sentence about a tie names the result that's higher in the list.
 
 **A missing feature is never silently zero.** A formula can say what to do without one, by `rating ?? 3` or `has(rating)`.
