@@ -69,3 +69,12 @@ test "the largest file can be ranked and scrubbed" {
   tab.type("Value of the constant", "0")
   expect tab.texts(css(".lane .change")) == List.filled(26, Text("−1.000"))
 }
+
+test "a baseline that doesn't fit a file isn't swapped for the file's first feature" {
+  tab = open_tab("/")
+  open_csv(tab, teas)
+  tab.click("Close")
+  tab.type("Formula", "-bm25")
+  expect tab.texts(css(".change, .move")) == []
+  expect tab.is_disabled("Back to baseline")
+}
