@@ -1,14 +1,10 @@
-import test_tabs { BrowserTab, css, open_tab }
+import test_tabs { css, open_tab }
+
+import ../steps { open_csv }
 
 with test_tabs
 
 const teas = "search,title,grade,bm25\ntea,Green,1,2\ntea,Black,3,1\n"
-
-fn open_csv(tab: BrowserTab, text: Str) {
-  tab.click("Data")
-  tab.add_file("mine.csv", "text/csv", text.bytes)
-  tab.type(css("input[type=file]"), "mine.csv")
-}
 
 test "a file replaces the searches, lasts through a reload, and loses no formula" {
   tab = open_tab("/")

@@ -1,5 +1,7 @@
 import test_tabs { css, open_tab }
 
+import ../steps { open_csv }
+
 with test_tabs
 
 test "quality and places are compared with the baseline" {
@@ -28,4 +30,32 @@ test "a new baseline lasts through a reload, and can't be a broken formula" {
   tab.reload()
   tab.type("Formula", "1 / 0")
   expect tab.texts(css(".overall .change")) == ["−0.700"]
+}
+
+test "with any file, changes are measured against the pinned formula or not at all" {
+  set_time_limit(120s)
+  (tab, other) = (open_tab("/"), open_tab("/"))
+  tab.type("Formula", "clicks + spam")
+  tab.click("Pin as baseline")
+  for (columns, fits) in [
+    ("x,y,z", false),
+    ("x,spam,clicks", true),
+    ("clicks,x,y", false),
+    ("clicks,spam,x", true),
+  ] {
+    open_csv(tab, "search,title,grade,{columns}\nq,Fair,1,2,2,2\nq,Perfect,3,1,1,1")
+    tab.reload()
+    tab.type("Formula", "-x")
+    for shown in [tab, other] {
+      expect shown.texts(css(".change, .move")).join(" ")
+        == (if fits { "+0.290 +0.290 ▲1 ▼1" } else { "" })
+      expect shown.is_enabled("Back to baseline") == fits and shown.is_enabled("Pin as baseline")
+      expect shown.is_visible("baseline doesn't fit this data") != fits
+    }
+
+    if fits {
+      tab.click("Back to baseline")
+      expect tab.value("Formula") == "clicks + spam"
+    }
+  }
 }
