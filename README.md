@@ -15,7 +15,7 @@ It's a web page with no server, written in Stet. Stet's pages are experimental, 
 - **Click a result** to write its values above every part of the formula.
 - **Press Compare on another** to see which terms put one above the other, and which one feature would help the lower one most.
 - **Drag a boxed number,** or use the arrow keys on it. A chart for each search shows where it gains and where it suffers. Escape puts the number back. The range runs from zero to over twice the number, so keep it and take hold again to go further.
-- **Pin a baseline** to measure later changes in quality and in place against it.
+- **Pin a baseline** to measure later changes in quality and in place against it. While the data lacks one of its features, it stays pinned, and no changes are shown.
 - **Open your own searches** from a CSV file, under Data.
 
 The formula, the baseline and your file are kept in the browser, and its tabs share them.

@@ -29,7 +29,7 @@ live selection = if @last_selection.data_revision == pad.data_revision {
 pub live search_index = @selection.search
 pub live search = pad.data.searches[@search_index]
 pub live ranked = Ranking(pad.formula, @search.results)
-pub live baseline_ranked = Ranking(pad.baseline, @search.results)
+pub live baseline_ranked = pad.baseline.map(it => Ranking(it, @search.results))
 
 pub live picks: List<Pick> = match @selection.compared_row {
   some(other) => [pick(:a, @selection.row), pick(:b, other)]

@@ -5,6 +5,8 @@ import extra/undo
 
 import ../rules/dataset
 import ../rules/draft { Draft }
+import ../rules/formula { Formula }
+import ../rules/parser
 import ../rules/quality { Report }
 import ./saved_work { Saved, data_from }
 
@@ -20,9 +22,9 @@ pub live has_own_data = @own_csv is not none
 
 pub var editor = @saved.value.draft(@data.features)
 
-// The formula that changes are measured against.
+// The formula that changes are measured against. There's none while the data lacks its features.
 var baseline_text = @saved.value.baseline
-pub live baseline = Draft(@baseline_text, @data.features).formula
+pub live baseline: Formula? = parser.parse(@baseline_text, @data.features) catch _ { none }
 
 // This goes up whenever the formula changes, except by scrubbing.
 pub var revision = 0
@@ -34,8 +36,8 @@ var last_typed = Clock.monotonic()
 
 pub live formula = @editor.formula
 pub live report = Report(@formula, @data.searches)
-pub live baseline_report = Report(@baseline, @data.searches)
-pub live is_at_baseline = @formula.text == @baseline.text
+pub live baseline_report = @baseline.map(it => Report(it, @data.searches))
+pub live is_at_baseline = @formula.text == @baseline_text
 
 pub live can_undo = @editor.text != @checkpoint.text or @history.can_undo()
 pub live can_redo = @editor.text == @checkpoint.text and @history.can_redo()

@@ -49,7 +49,9 @@ view Ranked(place: Size, entry: Entry, scale: Scale) {
   >
     <div class="standing">
       <span class="place">"{place + 1}"</span>
-      <Move before={focus.baseline_ranked.place_of(entry.row)} now={place}/>
+      if focus.baseline_ranked is some(pinned) {
+        <Move before={pinned.place_of(entry.row)} now={place}/>
+      }
     </div>
     <div class="summary">
       <Title row={entry.row}/>

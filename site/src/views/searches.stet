@@ -32,8 +32,8 @@ pub view Searches() {
         <span class="query">{pad.data.searches[index].query}</span>
         <span class="figures">
           <b class="quality">"{pad.report.searches[index]}"</b>
-          if not pad.is_at_baseline {
-            <Change by={pad.report.searches[index] - pad.baseline_report.searches[index]}/>
+          if not pad.is_at_baseline and pad.baseline_report is some(pinned) {
+            <Change by={pad.report.searches[index] - pinned.searches[index]}/>
           }
         </span>
       }

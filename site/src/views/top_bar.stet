@@ -16,9 +16,11 @@ pub view TopBar() {
       <span class="against">
         if pad.is_at_baseline {
           <span class="muted">"at baseline"</span>
-        } else {
-          <Change by={pad.report.mean - pad.baseline_report.mean}/>
+        } else if pad.baseline_report is some(pinned) {
+          <Change by={pad.report.mean - pinned.mean}/>
           <span class="muted">" on baseline"</span>
+        } else {
+          <span class="muted">"baseline doesn't fit this data"</span>
         }
       </span>
     </p>
@@ -33,8 +35,8 @@ pub view TopBar() {
       </button>
       <button
         class="small ghost"
-        disabled={pad.editor.text == pad.baseline.text}
-        on.click={pad.replace_text(pad.baseline.text)}
+        disabled={pad.baseline is none or pad.baseline?.text == pad.editor.text}
+        on.click={if pad.baseline is some(pinned) { pad.replace_text(pinned.text) }}
       >
         "Back to baseline"
       </button>
