@@ -1,5 +1,6 @@
 import test_tabs { css, open_tab, wait }
 import ../rules/recipes
+import ../steps { open_csv }
 
 with test_tabs
 
@@ -50,4 +51,20 @@ test "saved text that can't be read gives the starter" {
   tab.store(:local, "workpad", "[")
   tab.reload()
   expect tab.texts(css(".mean")) == ["0.662"]
+}
+
+const teas = "search,title,grade,bm25\ntea,Green,1,2\ntea,Black,3,1"
+
+test "a formula that was typed over to suit a file can be had back with the sample" {
+  tab = open_tab("/")
+  tab.type("Formula", "7 * clicks")
+  open_csv(tab, teas)
+  tab.click("Close")
+  tab.type("Formula", "bm25")
+  tab.click("Data")
+  tab.click("Back to the sample")
+  tab.click("Close")
+  tab.press("ctrl+z")
+  expect tab.value("Formula") == "7 * clicks"
+  expect tab.texts(css(".mean")) == ["0.700"]
 }
