@@ -1,4 +1,4 @@
-import test_tabs { css, open_tab, wait }
+import test_tabs { BrowserTab, css, open_tab, wait }
 import ../rules/recipes
 import ../steps { open_csv }
 
@@ -67,4 +67,48 @@ test "a formula that was typed over to suit a file can be had back with the samp
   tab.press("ctrl+z")
   expect tab.value("Formula") == "7 * clicks"
   expect tab.texts(css(".mean")) == ["0.700"]
+}
+
+// Everything that's saved, other than a change to the formula.
+type Aside = open_file | pin | open_another_file | back_to_sample
+
+fn Aside.do_in(self, tab: BrowserTab) {
+  match self {
+    :pin => return tab.click("Pin as baseline")
+    :open_file => open_csv(tab, teas)
+    :open_another_file => open_csv(tab, teas.replace("tea", "jam"))
+    :back_to_sample => {
+      tab.click("Data")
+      tab.click("Back to the sample")
+    }
+  }
+
+  tab.click("Close")
+}
+
+test "Undo and Redo reach every formula, whatever else either tab saves between them" {
+  set_time_limit(120s)
+  tab = open_tab("/")
+  meddler = if each(false, true) { open_tab("/") } else { tab }
+  var written: List<Text> = [recipes.starter]
+  for i, aside in Aside.all {
+    aside.do_in(meddler)
+    written.push("{i}*{if aside == :back_to_sample { "spam" } else { "bm25" }}")
+    tab.type("Formula", written[i + 1])
+  }
+
+  for text in reverse written {
+    expect tab.value("Formula") == text
+    expect tab.has_text(css("#mistake"), "There's no feature") == text.contains("bm25")
+    tab.press("ctrl+z")
+  }
+
+  // Each is read against the data that's open now, and not the data that it was written for.
+  Aside.open_file.do_in(meddler)
+  for text in written {
+    expect tab.value("Formula") == text
+    expect tab.has_text(css("#mistake"), "There's no feature") != text.contains("bm25")
+    expect tab.count(css(".results .score")) == 2
+    tab.press("ctrl+shift+z")
+  }
 }
