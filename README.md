@@ -18,7 +18,7 @@ It's a web page with no server, written in Stet. Stet's pages are experimental, 
 - **Pin a baseline** to measure later changes in quality and in place against it. While the data lacks one of its features, it stays pinned, and no changes are shown.
 - **Open your own searches** from a CSV file, under Data.
 
-The formula, the baseline and your file are kept in the browser, and its tabs share them.
+The formula, the baseline and your file are kept in the browser, and its tabs share them. Undo lasts through a change of data, but not through a reload or an edit in another tab.
 
 ## The rules that it keeps
 

@@ -18,6 +18,13 @@ pub fn Draft.new(text: Str, features: [Text]) -> Draft {
   draft
 }
 
+// Reads a draft again from its texts, which may have been written for other features.
+pub fn restore(text: Str, last_working: Str, features: [Text]) -> Draft {
+  var draft = Draft(last_working, features)
+  draft.write(text, features)
+  draft
+}
+
 pub fn Draft.write(edit self, text: Str, features: [Text]) {
   @text = text
   @formula = parser.parse(text, features) catch mistake {

@@ -98,7 +98,7 @@ pub fn end_step() {
 
 fn return_to_checkpoint() {
   @revision += 1
-  @editor = @checkpoint
+  @editor = draft.restore(@checkpoint.text, @checkpoint.formula.text, @data.features)
   save()
 }
 
@@ -119,16 +119,16 @@ fn snapshot() -> Saved {
   }
 }
 
-// The history goes, since Undo could erase another tab's work, or bring back a formula that was
-// read against other features.
 fn start_from(work: Saved) {
+  // If another tab has changed the formula, the history goes, since Undo would erase that work.
+  if work.text == @editor.text { end_step() } else { @history.clear() }
+
   if work.own_csv != @own_csv { @data_revision += 1 }
   @revision += 1
   @own_csv = work.own_csv
   @baseline_text = work.baseline
   @editor = work.draft(@data.features)
   @checkpoint = @editor
-  @history.clear()
 }
 
 fn follow_other_tab() { start_from(copy @saved.value) }

@@ -93,6 +93,7 @@ test "Undo and Redo reach every formula, whatever else either tab saves between 
   var written: List<Text> = [recipes.starter]
   for i, aside in Aside.all {
     aside.do_in(meddler)
+    wait(2s)
     written.push("{i}*{if aside == :back_to_sample { "spam" } else { "bm25" }}")
     tab.type("Formula", written[i + 1])
   }

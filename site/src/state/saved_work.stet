@@ -15,9 +15,7 @@ pub data Saved {
 pub Saved is Json
 
 pub fn Saved.draft(self, features: [Text]) -> Draft {
-  var restored = Draft(@last_working, features)
-  restored.write(@text, features)
-  restored
+  draft.restore(@text, @last_working, features)
 }
 
 // Only a file that could be read is saved, but storage can be edited by hand.
