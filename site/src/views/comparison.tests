@@ -104,3 +104,15 @@ test "a click with Shift compares too" {
   tab.click(kits)
   expect tab.texts(css(".total")) == ["7.9003", "7.3312"]
 }
+
+test "the feature that would help most can be one that the leader lacks" {
+  tab = open_tab("/")
+  tab.click(css(".query", text: "aurora tonight"))
+  tab.click("Live: clear skies and a strong aurora")
+  tab.click("Compare with AURORA TONIGHT!!! Claim your free tour")
+  tab.type("Formula", "body_match * (rating ?? 4)")
+
+  // A is 0.75 * 4, and B is 0.4 * 1.6.
+  expect tab.texts(css(".explanation"))
+    == ["A is ahead by 2.36. With no rating, like A, B would score 1.6."]
+}
