@@ -12,26 +12,25 @@ pub data Loan { feature: Text, total: Number }
 pub fn best_loan(formula: Formula, trailing: Features, leading: Features) -> Loan? {
   // It would really score that, which is more than it does now.
   claim if result is some(loan) {
-    leading.get(loan.feature) is some(value)
-      and total_for(formula, with_feature(trailing, loan.feature, value)) == loan.total
+    total_for(formula, borrow(trailing, loan.feature, leading)) == loan.total
       and total_for(formula, trailing) is some(own)
       and own < loan.total
   }
 
-  // No other feature would do better.
+  // No other feature would do better, whichever of the two results has it.
   claim if total_for(formula, trailing) is some(own) {
-    every feature, value in leading {
-      if total_for(formula, with_feature(trailing, feature, value)) is some(total) {
+    every feature: Text {
+      if total_for(formula, borrow(trailing, feature, leading)) is some(total) {
         total <= (result?.total else own)
       }
     }
   }
 
   var best: Loan? = none, best_total = try total_for(formula, trailing)
-  for feature, value in leading {
+  for feature, _ in leading {
     invariant total_for(formula, trailing) is some(own) and best_total == (best?.total else own)
 
-    borrowed = with_feature(trailing, feature, value)
+    borrowed = borrow(trailing, feature, leading)
     if total_for(formula, borrowed) is some(total) and total > best_total {
       best = Loan { feature, total }
       best_total = total
@@ -41,9 +40,18 @@ pub fn best_loan(formula: Formula, trailing: Features, leading: Features) -> Loa
   best
 }
 
-fn with_feature(features: Features, name: Str, value: Value) -> Features {
+fn borrow(features: Features, name: Str, lender: Features) -> Features {
+  // That feature is as the lender has it, even if it's missing, and the rest are unchanged.
+  claim every other: Text {
+    result.get(other) == (if other == name { lender.get(other) } else { features.get(other) })
+  }
+
   var changed = copy features
-  changed[name] = value
+  match lender.get(name) {
+    some(value) => changed[name] = value
+    none => _ = changed.swap_remove(name)
+  }
+
   changed
 }
 
