@@ -42,7 +42,7 @@ The formula, the baseline and your file are kept in the browser, and its tabs sh
 - Proved: `+`, `-`, `*`, `/`, `not`, comparisons, min (and so cap), max, abs and saturate give the right answer to four places, and fail only when they should (`arithmetic.stet`).
 - Proved: the terms' shares add up to the score exactly, and that's the score by which the result is ranked (`score.stet`, `ranking.stet`).
 - Proved: the differences between two results' terms add up to the gap between their scores (`gap.stet`).
-- Proved: the feature that's said to help the lower result most does raise its score, and no other raises it more (`what_if.stet`). Swapping a feature in is only tested.
+- Proved: the feature that's said to help the lower result most does raise its score, and no other raises it more, even one that the higher result lacks (`what_if.stet`).
 - Only tested: reading a formula, printing a number in full, and the answers of `^`, log, ln, sqrt, decay and gauss, which come from floats. Of those, it's just proved that they refuse a bad logarithm, square root or halfway point, and a negative power of zero.
 - Checked at run time: that the parser builds a well-formed formula of at most 400 terms, that two compared scores have the same number of terms, and that a breakdown has a value or a failure for each part.
 

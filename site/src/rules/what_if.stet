@@ -1,11 +1,11 @@
 // Asks which one feature holds a result back most. This explains a gap even where the formula is a
 // single product, and has no terms to compare.
 import ./formula { Formula }
-import ./number { Number, Value }
+import ./number { Number }
 import ./outcomes { Features }
 import ./score { Breakdown }
 
-// What the trailing result would score with the leader's value for one feature.
+// What the trailing result would score with the leader's value for one feature, or its lack of one.
 pub data Loan { feature: Text, total: Number }
 
 // Returns none if no single feature would raise its score.
@@ -27,7 +27,7 @@ pub fn best_loan(formula: Formula, trailing: Features, leading: Features) -> Loa
   }
 
   var best: Loan? = none, best_total = try total_for(formula, trailing)
-  for feature, _ in leading {
+  for feature in leading.keys() + trailing.keys().filter(it => not leading.has(it)) {
     invariant total_for(formula, trailing) is some(own) and best_total == (best?.total else own)
 
     borrowed = borrow(trailing, feature, leading)

@@ -54,12 +54,18 @@ view Lead(leader: Letter, other: Letter, lead: Gap, back: Gap) {
 
 view WhatIf(leader: Pick, other: Pick) {
   results = focus.search.results
-  loan = what_if.best_loan(pad.formula, results[other.row].features, results[leader.row].features)
-    else return
+  leading = results[leader.row].features
+  loan = what_if.best_loan(pad.formula, results[other.row].features, leading) else return
 
-  " With "
-  <Name letter={leader.letter}/>
-  "'s {loan.feature}, "
+  if leading.has(loan.feature) {
+    " With "
+    <Name letter={leader.letter}/>
+    "'s {loan.feature}, "
+  } else {
+    " With no {loan.feature}, like "
+    <Name letter={leader.letter}/>
+    ", "
+  }
   <Name letter={other.letter}/>
   " would score {number.plain(loan.total)}."
 }
