@@ -116,3 +116,10 @@ test "the feature that would help most can be one that the leader lacks" {
   expect tab.texts(css(".explanation"))
     == ["A is ahead by 2.36. With no rating, like A, B would score 1.6."]
 }
+
+test "a penalty is quoted with its minus sign" {
+  tab = open_tab("/")
+  tab.click("Compare with {kits}")
+  tab.type("Formula", "title_match - 2 * spam")
+  expect tab.has_text(css(".explanation"), "It gains most, 1.06, from - 2 * spam.")
+}
