@@ -4,6 +4,7 @@ import ../rules/dataset
 import ../rules/model { Note, Sheet }
 import ../rules/parser
 import ../rules/score { Breakdown }
+import ../steps { open_csv }
 
 fn notes_from(part: Size, read: Formula, worked: [Outcome], in_use: [Bool]) -> List<Note> {
   (step, span) = (read.parts[part].step, read.parts[part].span)
@@ -34,9 +35,7 @@ test "a random formula is read, worked out and labeled as the model says" (seed:
 
 fn open_model_data() -> BrowserTab {
   tab = open_tab("/")
-  tab.click("Data")
-  tab.add_file("model.csv", "text/csv", model.csv.bytes)
-  tab.type(css("input[type=file]"), "model.csv")
+  open_csv(tab, model.csv)
   tab.click("Close")
   tab
 }
@@ -51,6 +50,26 @@ fn expect_sheet(tab: BrowserTab, values: Str, column: Str, sheet: Sheet) {
   expect tab.texts(css(".share{column}"))
     == sheet.shares.map(it => it.map(share => "{share}") else "fails")
   expect tab.texts(css(".total{column}")) == [sheet.total().map(total => "{total}") else "none"]
+}
+
+// A term as it should be quoted, so that as a formula of its own it would score its share.
+fn quoted(term: model.Term) -> Text {
+  text = model.text_of([term])
+  text.strip_prefix("+ ") else text
+}
+
+// The term that does most for one result against another. None is named without a gap to explain,
+// or if there's only one.
+fn strongest(terms: [model.Term], one: Sheet, other: Sheet) -> Text? {
+  if terms.size == 1 or one.total() == other.total() { return none }
+
+  var found: Text? = none, most: number.Number = 0
+  for i, term in terms {
+    lead = (try one.shares[i]) - (try other.shares[i])
+    if lead > most { (found, most) = (quoted(term), lead) }
+  }
+
+  found
 }
 
 test "the page shows what the model does, for random formulas and every pair of results"
@@ -84,5 +103,12 @@ test "the page shows what the model does, for random formulas and every pair of 
     expect tab.texts(css(".title")) == rows.map(row => results[row].title)
     expect tab.texts(css(".results .score"))
       == rows.filter_map(row => sheets[row].total()).map(it => "{it}")
+
+    (upper, lower) = if rows.first_where(it => it == a or it == b) == a { (a, b) } else { (b, a) }
+    expect tab.texts(css(".explanation code")) == [(upper, lower), (lower, upper)].filter_map(
+      it => strongest(terms, sheets[it.0], sheets[it.1])
+    )
+    failing = rows.filter_map(row => sheets[row].shares.find_where(it => it is none))
+    expect tab.texts(css(".why code")) == failing.map(i => quoted(terms[i]))
   }
 }

@@ -60,3 +60,9 @@ test "the best value is one click away" with test_tabs {
   tab.click("Go to best (0)")
   expect tab.texts(css(".mean")) == ["0.881"]
 }
+
+test "the heading quotes the constant's term with its sign" with test_tabs {
+  tab = open_tab("/")
+  tab.click(css(".term-5 .constant", text: "2"))
+  expect tab.texts(css(".tuner hgroup p")) == ["in - if spam > 0.6 then 2 else 0"]
+}
