@@ -75,6 +75,10 @@ pub fn Formula.quote(self, span: Span) -> Text {
   code.words().list().join(" ")
 }
 
+pub fn Formula.quote_term(self, term: Term) -> Text {
+  if term.is_subtracted { "- {@quote(term.span)}" } else { @quote(term.span) }
+}
+
 // `??` binds tightest, so only a negative stand-in needs parentheses, as in `x ?? (-1) ^ 2`.
 pub fn Formula.text_with_fallback(self, feature_part: Size, stand_in: Value) -> Text {
   end = @parts[feature_part].span.end

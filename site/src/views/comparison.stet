@@ -75,7 +75,7 @@ view Name(letter: Letter) {
 }
 
 view Quote(term: Size) {
-  <code class="term-{term % 8}">{pad.formula.quote(pad.formula.terms[term].span)}</code>
+  <code class="term-{term % 8}">{pad.formula.quote_term(pad.formula.terms[term])}</code>
 }
 
 // Says which result a term favors, and by how much.

@@ -92,7 +92,7 @@ view SetAside(row: Size) {
     <CompareButton row={row}/>
     <p class="trouble">
       <span class="why">
-        <code>{pad.formula.quote(pad.formula.terms[term].span)}</code>
+        <code>{pad.formula.quote_term(pad.formula.terms[term])}</code>
         " fails, since {fault.reason.describe()}."
       </span>
       if fault.reason is :missing(feature) { <FallbackOffer part={fault.part} feature={feature}/> }

@@ -56,7 +56,7 @@ view Heading(turning: Dial) {
     <h2>
       "{number.plain(turning.value_at(turning.start))} → {number.plain(turning.value_at(scrub.stop))}"
     </h2>
-    if @term is some(it) { <p>"in {pad.formula.quote(it.span)}"</p> }
+    if @term is some(it) { <p>"in {pad.formula.quote_term(it)}"</p> }
   </hgroup>
 }
 
