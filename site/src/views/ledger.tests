@@ -1,4 +1,4 @@
-import test_tabs { css, open_tab }
+import test_tabs { becomes_true, css, open_tab }
 
 import ../rules/number { Number }
 import ../rules/recipes { Recipe }
@@ -126,4 +126,15 @@ test "the formula is drawn as it was written" {
   expect tab.texts(css(".term-3 .words, .term-3 .constant")).join(" ")
     == "0.6 * cap( log( 1 + clicks ) , 4 )"
   expect tab.texts(css(".term-4 .words, .term-4 .constant")).join(" ") == "0.2 * ( rating ?? 3 )"
+}
+
+test "a term that's wider than its pane can be scrolled from the keyboard" {
+  tab = open_tab("/")
+  wide = "2 * ({"title_match + ".repeat(8)}age_days)"
+  tab.type("Formula", wide)
+  before = tab.bounding_box(css(".words", text: "age_days"))
+  tab.press_in("Add spam", "tab")
+  tab.press("right")
+  expect tab.value("Formula") == wide
+  expect becomes_true(5s, () => tab.bounding_box(css(".words", text: "age_days")).x < before.x)
 }
