@@ -15,3 +15,20 @@ test "nothing that's done at random makes the page panic" {
   set_time_limit(120s)
   open_tab("/").run_random_steps(120)
 }
+
+test "Tab stops at every term, which may need scrolling, and at everything that has a tooltip" {
+  set_time_limit(120s)
+
+  // What the tips on a tie and a grade say is also under Reference and Data.
+  wanted = ":is(.annotated, [data-tip]:not(.tie, .grade, :disabled, [aria-disabled=true]))"
+  tab = open_tab("/")
+  var reached = 0
+  for _ in 0..100 {
+    tab.press("escape")
+    tab.press("tab")
+    reached += tab.count(css("{wanted}:focus"))
+    if tab.is_focused("Use the median, 150") { break }  // That's the last control.
+  }
+
+  expect reached == tab.count(css(wanted))
+}
