@@ -10,7 +10,7 @@ const quality_tip =
 pub view TopBar() {
   <header>
     <h1><Icon name={icons.list_ordered}/>"Ranking Formula Workpad"</h1>
-    <p class="overall" data-tip={quality_tip}>
+    <p class="overall" tabindex="0" data-tip={quality_tip}>
       <span class="muted">"Quality (mean NDCG@{quality.depth})"</span>
       <b class="mean">"{pad.report.mean}"</b>
       <span class="against">

@@ -1,4 +1,4 @@
-import test_tabs { css, open_tab }
+import test_tabs { becomes_true, css, open_tab, role }
 
 import ../steps { open_csv }
 
@@ -58,4 +58,11 @@ test "with any file, changes are measured against the pinned formula or not at a
       expect tab.value("Formula") == "clicks + spam"
     }
   }
+}
+
+test "the keyboard can bring up what quality means" {
+  tab = open_tab("/")
+  tab.press("tab")
+  expect becomes_true(2s, () => tab.count(role(:tooltip)) == 1)
+  expect tab.texts(role(:tooltip)) == [quality_tip]
 }
