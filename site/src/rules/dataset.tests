@@ -61,3 +61,8 @@ test "bad data is refused, with its row" {
   expect complaint("{header}q,A,1,{each("n/a", "NaN", "1e30")}").contains("isn't a number")
   expect complaint("{header}q,\"A,1,1").starts_with("This isn't valid CSV")
 }
+
+test "a bad row has the number that a spreadsheet shows, even after blank lines" {
+  text = "\u{feff}{header}q,\"Two\nlines\",1,1\r\n\r\nr,B,1,1\n\ns,C,9,1"
+  expect complaint(text) == "Row 6: a grade has to be 0, 1, 2 or 3."
+}
