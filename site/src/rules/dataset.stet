@@ -30,7 +30,7 @@ pub fn sample() -> Dataset {
 }
 
 pub fn read(text: Str) -> Dataset fails BadData {
-  rows = csv.rows(text, ',') catch e { fail BadData { message: "This isn't valid CSV: {e}." } }
+  rows = rows_of(text) catch e { fail BadData { message: "This isn't valid CSV: {e}." } }
   if rows.size < 2 {
     fail BadData { message: "It needs a header and at least one result." }
   }
@@ -39,17 +39,29 @@ pub fn read(text: Str) -> Dataset fails BadData {
     fail BadData { message: "It has over {max_results} results." }
   }
 
-  features = feature_names(rows[0])
+  features = feature_names(rows[0].cells)
   var by_query = Map<Text, List<Result>>()
-  for i, row in rows[1..] {
-    found = read_result(row, features) catch e {
-      fail BadData { message: "Row {i + 2}: {e.message}" }
+  for row in rows[1..] {
+    found = read_result(row.cells, features) catch e {
+      fail BadData { message: "Row {row.number}: {e.message}" }
     }
 
-    by_query.get_or_insert(row[0].trim(), []).push(found)
+    by_query.get_or_insert(row.cells[0].trim(), []).push(found)
   }
 
   Dataset { features, searches: by_query.map((query, results) => Search { query, results }) }
+}
+
+// Blank lines are skipped, but count toward a row's number, as they do in a spreadsheet.
+data Row { number: Size, cells: List<Text> }
+
+fn rows_of(text: Str) -> List<Row> {
+  var reader = csv.reader(text, ','), rows = List<Row>()
+  while reader.next() {
+    rows.push(Row { number: reader.row_number, cells: reader.row })
+  }
+
+  rows
 }
 
 fn feature_names(header: [Text]) -> List<Text> fails BadData {
