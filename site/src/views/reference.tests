@@ -1,5 +1,8 @@
 import test_tabs { css, open_tab }
 
+import ../rules/dataset
+import ../steps { open_csv }
+
 with test_tabs
 
 test "the reference gives each feature's range, and how often it's missing" {
@@ -19,4 +22,13 @@ test "a feature's button adds it as a term, even after a comment" {
   tab.click("Add spam")
   expect tab.value("Formula") == "rating # stars\n+ 1 * spam"
   expect tab.texts(css(".total")) == ["4.8200"]
+}
+
+test "a file's features are described only by their values, whatever they're called" {
+  tab = open_tab("/")
+  names = dataset.sample().features
+  open_csv(tab, "search,title,grade,{names.join(",")}\nq,A,1{",7".repeat(names.size)}")
+  tab.click("Close")
+  tab.click("Reference")
+  expect tab.texts(css(".features dd")) == names.map(_ => Text("From 7 to 7."))
 }
