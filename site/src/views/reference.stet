@@ -6,6 +6,7 @@ import ../rules/functions { Function }
 import ../state/pad
 import ../rules/number
 
+// These describe the sample. A file may mean something else by the same name.
 table meaning_of(feature: Str) -> Str {
   "title_match" => "How well the title matches the search."
   "body_match"  => "How well the page's text matches it."
@@ -77,7 +78,7 @@ view Feature(name: Str) {
 
   <dt>{name}</dt>
   <dd>
-    {meaning_of(name)}
+    if not pad.has_own_data { {meaning_of(name)} }
     if (@known.min(), @known.max()) is (some(low), some(high)) {
       " From {number.plain(low)} to {number.plain(high)}."
     }
