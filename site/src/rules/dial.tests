@@ -1,4 +1,5 @@
 import ./examples { data_of, formula_of }
+import ./model
 
 fn first_dial(text: Str) -> Dial {
   for_part(formula_of(text), 0) else panic("it begins with a number")
@@ -37,4 +38,25 @@ test "a sweep finds where one search gains and another suffers" {
 
   best_already = first_dial("3 * x + y")
   expect best_already.best_stop(best_already.sweep(data)) == best_already.start
+}
+
+test "the best stop is found wherever it is" {
+  dial = first_dial("1 * x")
+  best = each(0..=last_stop)
+  reports = List.filled_by(last_stop + 1, stop => Report {
+    searches: [],
+    mean: if stop == best { 0.501 } else { 0.5 },
+  })
+
+  expect dial.best_stop(reports) == best
+}
+
+test "in any formula, scrubbing a constant changes that part alone" (seed: Int, stop: Stop) {
+  before = formula_of(model.text_of(model.random_terms(seed)))
+  for part in 0..before.parts.size {
+    dial = for_part(before, part) else continue
+    var expected = before.parts.map(it => it.step)
+    expected[part] = :constant(dial.value_at(stop))
+    expect formula_of(dial.text_at(stop)).parts.map(it => it.step) == expected
+  }
 }

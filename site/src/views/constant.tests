@@ -66,3 +66,13 @@ test "a finger that scrolls the page from a constant leaves it as it was" {
   tab.finger_up()
   expect tab.texts(css(weight)) == ["1.5"]
 }
+
+test "Enter takes hold of a constant, and a second Enter keeps it" {
+  tab = open_tab("/")
+  tab.press_in(css(weight), "enter")
+  expect tab.texts(css(".tuner h2")) == ["1.5 → 1.5"]
+  tab.press("up")
+  tab.press("enter")
+  tab.press("escape")
+  expect tab.count(css(".tuner")) == 0 and tab.texts(css(weight)) == ["1.55"]
+}

@@ -66,3 +66,13 @@ test "the heading quotes the constant's term with its sign" with test_tabs {
   tab.click(css(".term-5 .constant", text: "2"))
   expect tab.texts(css(".tuner hgroup p")) == ["in - if spam > 0.6 then 2 else 0"]
 }
+
+test "a constant that's a whole term is its own heading, and a chart's name opens its search"
+    with test_tabs {
+  tab = open_tab("/")
+  tab.type("Formula", "spam + 2 + clicks")
+  tab.click(css(".constant"))
+  expect tab.texts(css(".tuner hgroup p")) == ["in 2"]
+  tab.click(css(".lane .name", text: "renew passport"))
+  expect tab.texts(css(".picked")) == ["Adult passport renewal"]
+}
