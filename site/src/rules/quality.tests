@@ -22,3 +22,39 @@ test "each search counts the same in the mean, and one with nothing relevant get
   expect judge(["a,3,1,", "a,2,0,", "b,0,1,", "c,1,1,"])
     == Report { searches: [1, 0, 1], mean: 0.667 }
 }
+
+// There are few scores, so that ties are common.
+type Points = Int where -1 <= it <= 2
+data Line { grade: Grade, x: Points? }
+
+const gains = [0.0, 1.0, 3.0, 7.0]
+const discounts = [1.0, 0.630929753571, 0.5, 0.430676558073, 0.386852807235]
+
+// This finds each place by counting the rows that go before it, and sorts nothing.
+fn gain_by_counting(lines: [Line], key_of: fn(Line) -> Int?) -> F64 {
+  var total = 0.0
+  for row, line in lines {
+    own = key_of(line) else continue
+    place = lines.count(it => key_of(it) is some(other) and other > own)
+      + lines[..row].count(it => key_of(it) == own)
+    if place < discounts.size { total += gains[line.grade] * discounts[place] }
+  }
+
+  total
+}
+
+test "quality is NDCG to three places, with ties and results set aside" (
+  first: Line,
+  rest: List<Line>,
+) {
+  lines = [first] + rest
+  best = gain_by_counting(lines, it => Int(it.grade))
+  exact = if best == 0.0 {
+    0.0
+  } else {
+    gain_by_counting(lines, it => it.x.map(x => Int(x))) / best
+  }
+
+  shown = judge(lines.map(it => "q,{it.grade},{it.x.map(x => "{x}") else ""},")).mean
+  expect (F64(shown) - exact).abs() <= 0.0005
+}
