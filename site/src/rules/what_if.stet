@@ -27,14 +27,23 @@ pub fn best_loan(formula: Formula, trailing: Features, leading: Features) -> Loa
   }
 
   var best: Loan? = none, best_total = try total_for(formula, trailing)
-  for feature in leading.keys() + trailing.keys().filter(it => not leading.has(it)) {
+  names = leading.keys() + trailing.keys().filter(it => not leading.has(it))
+  for at, feature in names {
     invariant total_for(formula, trailing) is some(own) and best_total == (best?.total else own)
+    invariant every tried in names[..at] {
+      if total_for(formula, borrow(trailing, tried, leading)) is some(total) { total <= best_total }
+    }
 
     borrowed = borrow(trailing, feature, leading)
     if total_for(formula, borrowed) is some(total) and total > best_total {
       best = Loan { feature, total }
       best_total = total
     }
+  }
+
+  // A feature that neither result has changes nothing.
+  prove every name: Text {
+    names.has(name) or identical(borrow(trailing, name, leading), trailing)
   }
 
   best
@@ -56,5 +65,11 @@ fn borrow(features: Features, name: Str, lender: Features) -> Features {
 }
 
 fn total_for(formula: Formula, features: Features) -> Number? {
+  // The claims above call this, so it needs one of its own.
+  claim match Breakdown(formula, features).verdict {
+    :scored(it) => result == it.total
+    :set_aside(_, _) => result is none
+  }
+
   Breakdown(formula, features).score()?.total
 }

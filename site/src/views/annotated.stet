@@ -9,7 +9,9 @@ import ./constant { Constant }
 
 // It takes the focus so that the arrow keys can scroll it, since on a constant they scrub.
 pub view Annotated(term: Term) {
-  <div class="annotated" tabindex="0" role="group" aria-label="Term {pad.formula.quote_term(term)}"><Pieces span={term.span} inputs={[term.part]}/></div>
+  <div class="annotated" tabindex="0" role="group" aria-label="Term {pad.formula.quote_term(term)}">
+    <Pieces span={term.span} inputs={[term.part]}/>
+  </div>
 }
 
 type Piece = words(Text) | part(Size)
