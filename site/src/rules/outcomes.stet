@@ -93,6 +93,7 @@ pub fn parts_in_use(formula: Formula, outcomes: [Outcome]) -> List<Bool> {
   for term in formula.terms { is_used[term.part] = true }
 
   for i, part in reverse formula.parts {
+    // The parts that have been passed have marked all that they need.
     invariant is_traced_from(i, formula, outcomes, is_used)
 
     if not is_used[i] { continue }
