@@ -23,6 +23,10 @@ test "each search counts the same in the mean, and one with nothing relevant get
     == Report { searches: [1, 0, 1], mean: 0.667 }
 }
 
+test "a tie shares its gain with a result that's below fifth place" {
+  expect judge(["q,0,9,", "q,0,8,", "q,0,7,", "q,0,6,", "q,0,5,", "q,3,5,"]).mean == 0.193
+}
+
 // There are few scores, so that ties are common.
 type Points = Int where -1 <= it <= 2
 data Line { grade: Grade, x: Points? }

@@ -1,5 +1,7 @@
 import test_tabs { css, open_tab }
 
+import ../steps { open_csv }
+
 const weight = ".term-2 .annotated > .pieces > .part > .pieces > .constant"
 
 expect outline([0.1, -0.5], 0.2) == "-0.5,0 -0.5,-50 0.5,-50 0.5,100 1.5,100 1.5,0"
@@ -75,4 +77,18 @@ test "a constant that's a whole term is its own heading, and a chart's name open
   expect tab.texts(css(".tuner hgroup p")) == ["in 2"]
   tab.click(css(".lane .name", text: "renew passport"))
   expect tab.texts(css(".picked")) == ["Adult passport renewal"]
+}
+
+test "tying everything isn't best, even in a file that's sorted by grade" with test_tabs {
+  (rows, titles) = each(("q,a,3,3\nq,b,1,1\nq,c,0,2", "abc"), ("q,c,0,2\nq,b,1,1\nq,a,3,3", "cba"))
+  tab = open_tab("/")
+  open_csv(tab, "search,title,grade,x\n{rows}")
+  tab.click("Close")
+  tab.type("Formula", "0 * x")
+  expect tab.texts(css(".results .title")).join("") == titles
+  expect tab.texts(css(".mean, .quality")) == ["0.745", "0.745"]
+
+  tab.type("Formula", "1 * x")
+  tab.click(css(".constant"))
+  expect tab.texts(css(".mean")) == ["0.983"] and tab.is_visible("Go to best (1)")
 }
