@@ -1,3 +1,5 @@
+import random
+
 import ./examples { data_of, formula_of }
 
 fn judge(rows: [Text]) -> Report { Report(formula_of("x"), data_of(rows).searches) }
@@ -31,17 +33,22 @@ test "a tie shares its gain with a result that's below fifth place" {
 type Points = Int where -1 <= it <= 2
 data Line { grade: Grade, x: Points? }
 
+fn Line.row_in(self, query: Str) -> Text { "{query},{@grade},{@x.map(x => "{x}") else ""}," }
+
 const gains = [0.0, 1.0, 3.0, 7.0]
 const discounts = [1.0, 0.630929753571, 0.5, 0.430676558073, 0.386852807235]
 
-// This finds each place by counting the rows that go before it, and sorts nothing.
+// This sorts nothing. It finds the places of a row's tie by counting, and gives the row an equal
+// share of each.
 fn gain_by_counting(lines: [Line], key_of: fn(Line) -> Int?) -> F64 {
   var total = 0.0
-  for row, line in lines {
+  for line in lines {
     own = key_of(line) else continue
-    place = lines.count(it => key_of(it) is some(other) and other > own)
-      + lines[..row].count(it => key_of(it) == own)
-    if place < discounts.size { total += gains[line.grade] * discounts[place] }
+    above = lines.count(it => key_of(it) is some(other) and other > own)
+    tied = lines.count(it => key_of(it) == own)
+    for place, discount in discounts {
+      if above <= place < above + tied { total += gains[line.grade] * discount / F64(tied) }
+    }
   }
 
   total
@@ -59,6 +66,27 @@ test "quality is NDCG to three places, with ties and results set aside" (
     gain_by_counting(lines, it => it.x.map(x => Int(x))) / best
   }
 
-  shown = judge(lines.map(it => "q,{it.grade},{it.x.map(x => "{x}") else ""},")).mean
+  shown = judge(lines.map(it => it.row_in("q"))).mean
   expect (F64(shown) - exact).abs() <= 0.0005
+}
+
+type Query = tea | jam | pie
+
+// Each search's quality, by its name, and the mean.
+fn figures_for(rows: [Text]) -> (Map<Text, Quality>, Quality) {
+  var by_query = Map<Text, Quality>()
+  report = judge(rows)
+  for i, search in data_of(rows).searches { by_query[search.query] = report.searches[i] }
+  (by_query, report.mean)
+}
+
+test "reordering a file's rows changes no search's quality, nor the mean" (
+  first: (Query, Line),
+  rest: List<(Query, Line)>,
+  seed: Int,
+) {
+  rows = ([first] + rest).map(((query, line)) => line.row_in(query.name))
+  var shuffled = copy rows, rng = random.new(seed)
+  rng.shuffle(edit shuffled)
+  expect figures_for(shuffled) == figures_for(rows)
 }
