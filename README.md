@@ -14,7 +14,6 @@ It's a web page with no server, written in Stet. Stet's pages are experimental, 
 The spec is silent on these. The first three can mislead someone, so settle them before a release.
 
 1. **Should setting results aside be able to raise quality?** It can, and Go to best takes advantage. For the 1 in `title_match + 0.01 * sqrt(1 - spam)` it picks 0.1, which lifts 0.389 to 0.684 by setting 13 results aside. It could skip any value that sets more aside.
-2. **Should a tie earn quality from the order of its rows?** It does. In a file that's sorted by grade, a formula that ties everything is perfect, so Go to best offers a weight of 0. Tied results could share their gain, and still be listed in a fixed order.
 3. **Are four places enough?** A file's 0.00004 is read as 0, and `clicks * (1/30000)` is always 0, with only a general notice about rounding. The page could warn when a value rounds to zero, or keep more places.
 4. **Should earlier formulas be kept?** Pinning replaces the baseline for good, and a formula that an example replaced is only in Undo. They could go in a saved list.
 5. **Should `x ?? -1 ^ 2` need parentheses?** It's read as `x ?? -(1 ^ 2)`, though `x ?? 1 ^ 2` is `(x ?? 1) ^ 2`. It could be refused.
@@ -36,6 +35,9 @@ The formula, the baseline and your file are kept in the browser, and its tabs sh
 - Proved: a higher score comes first, and a tie goes to the earlier row, so two results are in the same order under every formula that ties them. Every result is either ranked once or set aside once, and counts as tied just when another has its score (`ranking.stet`).
 - Only tested: that reading a file keeps the order of its rows, and that the sentence about a tie names the result that's higher in the list.
 
+**The order of a file's rows never changes quality.** Each place in a tie earns the mean gain of all the results in that tie, including any below fifth place. That goes for the searches, the mean, the baseline and scrubbing.
+- Only tested: on generated files, quality is compared with a model, and with the same file shuffled (`quality.tests`).
+
 **A missing feature is never silently zero.** A formula can say what to do without one, by `rating ?? 3` or `has(rating)`.
 - Proved: a score would be the same whatever a missing feature turned out to be, unless the formula has that feature in a `has` or on the left of a `??` (`no_guessing.stet`). So `a ?? b` never guesses at b.
 - Proved: in a result that has a score, any failure that isn't struck out is a missing feature on the left of a `??`. So `rating ?? 3 + rating` still needs a rating, and `??` never hides a step whose arithmetic failed (`marks.stet`). A step that lacks an input isn't tried, so without a rating, `(rating / 0) ?? 3` is 3.
@@ -56,7 +58,7 @@ The formula, the baseline and your file are kept in the browser, and its tabs sh
 - Only tested: reading a formula, printing a number in full, and the answers of `^`, log, ln, sqrt, decay and gauss, which come from floats. Of those, it's just proved that they refuse a bad logarithm, square root or halfway point, and a negative power of zero.
 - Checked at run time: that the parser builds a well-formed formula of at most 400 terms, that two compared scores have the same number of terms, and that a breakdown has a value or a failure for each part.
 
-Apart from the one about panics, the proofs are about calls that return, and none says what the page draws. For that, random formulas are compared with a plain model (`model.tests`): thousands from their text to each part's label, and 48 on the page itself, with their values, marks, scores and order. More page tests read back the explanations, bars and charts, and compare them with figures that were worked out separately. Quality is compared with a model on generated searches. The baseline, scrubbing, Undo and saving are only tested too. No test checks the styles that color a mark.
+Apart from the one about panics, the proofs are about calls that return, and none says what the page draws. For that, random formulas are compared with a plain model (`model.tests`): thousands from their text to each part's label, and 48 on the page itself, with their values, marks, scores and order. More page tests read back the explanations, bars and charts, and compare them with figures that were worked out separately. The baseline, scrubbing, Undo and saving are only tested too. No test checks the styles that color a mark.
 
 ## Choices and limits
 

@@ -31,7 +31,8 @@ test "a sweep finds where one search gains and another suffers" {
   data = data_of(["up,0,0,2", "up,3,1,0", "down,3,0,4", "down,0,1,0"])
   dial = first_dial("1 * x + y")
   reports = dial.sweep(data)
-  expect reports[40].searches == [0.631, 1]
+  expect reports[39].searches == [0.631, 1]
+  expect reports[40].searches == [0.815, 1]  // The two results of "up" tie.
   expect reports[41].searches == [1, 1]
   expect reports[81].searches == [1, 0.631]
   expect dial.value_at(dial.best_stop(reports)) == 2.05

@@ -1,7 +1,7 @@
 // Judges an order against the relevance grades, by normalized discounted cumulative gain (NDCG).
 import ./dataset { Grade, Search }
 import ./formula { Formula }
-import ./ranking { Ranking }
+import ./ranking { Entry, Ranking }
 
 // How many of the top places count.
 pub const depth = 5
@@ -12,19 +12,27 @@ pub type Quality = Decimal(3)
 // The best order includes results that were set aside, so losing a good one costs quality. A search
 // with no relevant result gets 0, as it does in trec_eval.
 pub fn of_search(formula: Formula, search: Search) -> Quality {
-  best = gain(search.results.map(it => it.grade).sorted().reversed())
+  gains = search.results.map(it => gain_of(it.grade))
+  best = discounted(gains.sorted().reversed().map(it => F64(it)))
   if best == 0.0 { return 0 }
 
   order = Ranking(formula, search.results).order
-  achieved = gain(order.map(entry => search.results[entry.row].grade))
+  achieved = discounted(order[..min(order.size, depth)].map(it => tie_gain(it, order, gains)))
   Quality.from_float(achieved / best, :half_up) else panic("no order gains more than the best")
 }
 
-fn gain(grades: [Grade]) -> F64 {
+fn gain_of(grade: Grade) -> Int { (1 << grade) - 1 }
+
+// A place earns the mean gain of all the results that have its score, however far down they go. The
+// gains are added as whole numbers, so their order can't change even the last digit.
+fn tie_gain(entry: Entry, order: [Entry], gains: [Int]) -> F64 {
+  tied = order.filter(other => other.total == entry.total)
+  F64(tied.sum(it => gains[it.row])) / F64(tied.size)
+}
+
+fn discounted(gains: [F64]) -> F64 {
   var total = 0.0
-  for place, grade in grades[..min(grades.size, depth)] {
-    total += (F64(grade).exp2() - 1.0) / F64(place + 2).log2()
-  }
+  for place, gain in gains[..min(gains.size, depth)] { total += gain / F64(place + 2).log2() }
 
   total
 }

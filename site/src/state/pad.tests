@@ -19,7 +19,7 @@ test "a burst of typing is one step, and an example is another" {
   tab.press_in("Formula", "ctrl+z")
   expect tab.value("Formula") == "spam"
   tab.click("Undo")
-  expect tab.texts(css(".mean")) == ["0.662"] and tab.is_disabled("Undo")
+  expect tab.texts(css(".mean")) == ["0.654"] and tab.is_disabled("Undo")
 
   tab.click("Redo")
   expect tab.value("Formula") == "spam"
@@ -50,7 +50,7 @@ test "saved text that can't be read gives the starter" {
   tab.type("Formula", "spam")
   tab.store(:local, "workpad", "[")
   tab.reload()
-  expect tab.texts(css(".mean")) == ["0.662"]
+  expect tab.texts(css(".mean")) == ["0.654"]
 }
 
 const teas = "search,title,grade,bm25\ntea,Green,1,2\ntea,Black,3,1"

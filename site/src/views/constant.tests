@@ -14,7 +14,7 @@ test "dragging a constant rewrites it and reorders the results, as one step of U
   tab.pointer_up()
   tab.point_at(css(weight), 1, 5)
   expect tab.value("Formula").contains("+ 3 * decay(age_days, 90)      # freshness")
-  expect tab.texts(css(".quality")) == ["0.337", "0.690", "0.353", "0.849", "0.460", "0.609"]
+  expect tab.texts(css(".quality")) == ["0.337", "0.690", "0.353", "0.849", "0.443", "0.609"]
 
   tab.press("ctrl+z")
   expect tab.texts(css(weight)) == ["1.5"] and tab.is_disabled("Undo")
@@ -37,7 +37,7 @@ test "the arrow keys scrub, and stop at zero" {
   tab.press_in(css(weight), "right")
   expect tab.texts(css(weight)) == ["1.55"]
   for _ in 0..4 { tab.press("shift+left") }
-  expect tab.texts(css(weight)) == ["0"] and tab.texts(css(".mean")) == ["0.675"]
+  expect tab.texts(css(weight)) == ["0"] and tab.texts(css(".mean")) == ["0.667"]
 }
 
 test "a scrub never overwrites what's typed after it began" {

@@ -21,7 +21,7 @@ test "a file replaces the searches, lasts through a reload, and loses no formula
   tab.click("Data")
   tab.click("Back to the sample")
   tab.click("Close")
-  expect tab.texts(css(".mean")) == ["0.662"] and tab.is_visible("at baseline")
+  expect tab.texts(css(".mean")) == ["0.654"] and tab.is_visible("at baseline")
 }
 
 test "another tab follows a change of data" {
@@ -35,7 +35,7 @@ test "a bad file changes nothing" {
   tab = open_tab("/")
   open_csv(tab, "{teas}tea,White,7,1")
   expect tab.is_visible("That file wasn't opened. Row 4: a grade has to be 0, 1, 2 or 3.")
-  expect tab.texts(css(".mean")) == ["0.662"]
+  expect tab.texts(css(".mean")) == ["0.654"]
 }
 
 test "a file can have 250 kB, and not a byte more" {
@@ -43,7 +43,7 @@ test "a file can have 250 kB, and not a byte more" {
   size = each(250_000, 250_001)
   open_csv(tab, teas.trim().pad_end(size))
   expect tab.is_visible("That file wasn't opened. It's over 250 kB.") == (size > 250_000)
-  expect tab.texts(css(".mean")) == [if size > 250_000 { "0.662" } else { "0.710" }]
+  expect tab.texts(css(".mean")) == [if size > 250_000 { "0.654" } else { "0.710" }]
 }
 
 test "the page goes on working when nothing can be saved" {
@@ -63,7 +63,9 @@ test "the largest file can be ranked and scrubbed" {
   tab.type("Formula", "1*x")
   tab.click(css(".constant"))
   tab.type("Value of the constant", "0")
-  expect tab.texts(css(".lane .change")) == List.filled(26, Text("−1.000"))
+
+  // Each search's twenty results tie, so five places each earn a twentieth of the one gain: 0.147.
+  expect tab.texts(css(".lane .change")) == List.filled(26, Text("−0.853"))
 }
 
 test "a baseline that doesn't fit a file isn't swapped for the file's first feature" {

@@ -11,8 +11,8 @@ test "the first screen ranks the first search, and judges them all" {
     == ["Perfect", "Bad", "Bad", "Good", "Good", "Perfect", "Fair"]
   expect tab.texts(css(".results .title"))[0] == "A sourdough starter in seven days"
   expect tab.texts(css(".uncounted .place")) == ["6", "7"]
-  expect tab.texts(css(".quality")) == ["0.615", "0.582", "0.538", "0.789", "0.654", "0.795"]
-  expect tab.texts(css(".mean")) == ["0.662"]
+  expect tab.texts(css(".quality")) == ["0.615", "0.582", "0.538", "0.789", "0.606", "0.795"]
+  expect tab.texts(css(".mean")) == ["0.654"]
 }
 
 test "a result that lacks a feature is set aside, with the term that failed" {
@@ -46,6 +46,13 @@ test "ties are marked, and keep their order whatever came before" {
     == ["Why ", "A so", "Wild"]
   expect tab.count(css(".tie")) == 3
   expect tab.texts(css(".result:has(.tie) .place")) == ["1", "2", "3"]
+}
+
+test "a formula that ties everything gets no credit for the order of the sample's rows" {
+  tab = open_tab("/")
+  tab.type("Formula", "0 * body_match")
+  expect tab.texts(css(".quality")) == ["0.576", "0.556", "0.556", "0.530", "0.576", "0.556"]
+  expect tab.texts(css(".mean")) == ["0.558"]
 }
 
 test "a half-typed formula is explained, and the last order stays" {

@@ -5,7 +5,8 @@ import ../state/pad
 import ./change { Change }
 
 const quality_tip =
-  "How close each search's top five are to the best order that its grades allow, from 0 to 1."
+  "How close each search's top five are to the best order that its grades allow, from 0 to 1. "
+    + "Each place in a tie earns the mean gain of all the results in that tie, even those below fifth."
 
 pub view TopBar() {
   <header>

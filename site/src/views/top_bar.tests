@@ -8,13 +8,13 @@ test "quality and places are compared with the baseline" {
   tab = open_tab("/")
   expect tab.count(css(".change, .move")) == 0
   tab.type("Formula", "clicks")
-  expect tab.texts(css(".overall .change")) == ["+0.038"]
+  expect tab.texts(css(".overall .change")) == ["+0.046"]
   expect tab.texts(css(".figures .change"))
-    == ["+0.253", "−0.230", "+0.338", "−0.574", "+0.346", "+0.092"]
+    == ["+0.253", "−0.230", "+0.338", "−0.574", "+0.394", "+0.092"]
   expect tab.texts(css(".move")) == ["▲4", "▲2", "▲3", "▼2", "▼2", "▼5", "new"]
 
   tab.click("Back to baseline")
-  expect tab.texts(css(".mean")) == ["0.662"]
+  expect tab.texts(css(".mean")) == ["0.654"]
   tab.click("Undo")
   expect tab.value("Formula") == "clicks"
 }
@@ -65,4 +65,5 @@ test "the keyboard can bring up what quality means" {
   tab.press("tab")
   expect becomes_true(2s, () => tab.count(role(:tooltip)) == 1)
   expect tab.texts(role(:tooltip)) == [quality_tip]
+  expect tab.has_text(role(:tooltip), "Each place in a tie earns the mean gain")
 }

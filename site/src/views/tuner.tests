@@ -12,15 +12,15 @@ test "more freshness helps the news, and hurts the rest" with test_tabs {
   tab.type("Value of the constant", "60")
   expect tab.texts(css(".tuner hgroup > *")) == ["1.5 → 3", "in 3 * decay(age_days, 90)"]
   expect tab.texts(css(".lane .now"))
-    == ["0.337", "0.690", "0.353", "0.849", "0.460", "0.609", "0.550"]
+    == ["0.337", "0.690", "0.353", "0.849", "0.443", "0.609", "0.547"]
   expect tab.texts(css(".lane .change"))
-    == ["−0.278", "+0.108", "−0.185", "+0.060", "−0.194", "−0.186", "−0.112"]
+    == ["−0.278", "+0.108", "−0.185", "+0.060", "−0.163", "−0.186", "−0.107"]
   expect tab.texts(css(".lane:has(.change.gain) .name")) == ["aurora tonight", "budget headphones"]
   expect tab.count(css(".lane .change.loss")) == 5
   expect tab.attribute(css(".lane:first-child line"), "x1") == "60"
 
   tab.click("Keep")
-  expect tab.count(css(".tuner")) == 0 and tab.texts(css(".mean")) == ["0.550"]
+  expect tab.count(css(".tuner")) == 0 and tab.texts(css(".mean")) == ["0.547"]
 }
 
 test "each chart is drawn from its own search, to one scale" with test_tabs {
@@ -60,7 +60,7 @@ test "the best value is one click away" with test_tabs {
   tab = open_tab("/")
   tab.click(css(".term-0 .constant"))
   tab.click("Go to best (0)")
-  expect tab.texts(css(".mean")) == ["0.881"]
+  expect tab.texts(css(".mean")) == ["0.878"]
 }
 
 test "the heading quotes the constant's term with its sign" with test_tabs {
