@@ -92,3 +92,29 @@ test "tying everything isn't best, even in a file that's sorted by grade" with t
   tab.click(css(".constant"))
   expect tab.texts(css(".mean")) == ["0.983"] and tab.is_visible("Go to best (1)")
 }
+
+test "Go to best doesn't win by setting results aside, though scrubbing by hand can"
+    with test_tabs {
+  tab = open_tab("/")
+  tab.type("Formula", "title_match + 0.01 * sqrt(1 - spam)")
+  tab.click(css(".constant", text: "1"))
+  tab.type("Value of the constant", "2")
+  expect tab.texts(css(".tuner h2")) == ["1 → 0.1"]
+  expect tab.texts(css(".mean, .unscored")) == ["0.684", "13 of 48 set aside"]
+
+  tab.click("Go to best (1.05)")
+  expect tab.texts(css(".mean, .unscored")) == ["0.390"]
+}
+
+test "Go to best doesn't trade one result's score for another's" with test_tabs {
+  tab = open_tab("/")
+  open_csv(tab, "search,title,grade,x,y\nq,a,0,1,9\nq,b,0,2,0\nq,c,3,3,2")
+  tab.click("Close")
+  tab.type("Formula", "y + 0 / (x - 2)")
+  tab.click(css(".constant", text: "2"))
+  tab.type("Value of the constant", "20")
+  expect tab.texts(css(".mean, .set-aside .title")) == ["1.000", "a"]
+
+  tab.click("Go to best (2)")
+  expect tab.texts(css(".mean, .set-aside .title")) == ["0.631", "b"]
+}
