@@ -1,5 +1,7 @@
 import ./examples { data_of, formula_of }
+import ./dataset { Grade }
 import ./model
+import ./score { Breakdown }
 
 fn first_dial(text: Str) -> Dial {
   for_part(formula_of(text), 0) else panic("it begins with a number")
@@ -59,5 +61,47 @@ test "in any formula, scrubbing a constant changes that part alone" (seed: Int, 
     var expected = before.parts.map(it => it.step)
     expected[part] = :constant(dial.value_at(stop))
     expect formula_of(dial.text_at(stop)).parts.map(it => it.step) == expected
+  }
+}
+
+// In each of these, the constants decide which results have a score.
+table Fragile | text: Str {
+  root        | "y + 0 * sqrt(x - 1)"
+  logarithm   | "y - log(2 - x)"
+  divisor     | "y + 0 / (x - 2)"
+  branch      | "if x > 1 then y else x"
+  overflow    | "y - x ^ 20"
+}
+
+type Small = Int where 0 <= it <= 3
+data Line { is_tea: Bool, grade: Grade, x: Small, y: Small? }
+type Lines = List<Line> where 2 <= it.size <= 8
+
+fn loses_a_score(before: Formula, after: Formula, data: Dataset) -> Bool {
+  data.searches.flat_map(search => search.results).any(it => {
+    Breakdown(before, it.features).score() is not none
+      and Breakdown(after, it.features).score() is none
+  })
+}
+
+test "the best stop costs no result its score, and no such stop is better" (
+  fragile: Fragile,
+  lines: Lines,
+) {
+  data = data_of(lines.map(it => "{it.is_tea},{it.grade},{it.x},{it.y.map(y => "{y}") else ""}"))
+  before = formula_of(fragile.text)
+  for part in 0..before.parts.size {
+    dial = for_part(before, part) else continue
+    formulas = List.filled_by(last_stop + 1, stop => formula_of(dial.text_at(stop)))
+    harmless = List
+      .filled_by(last_stop + 1, stop => stop)
+      .filter(stop => not loses_a_score(before, formulas[stop], data))
+
+    best = dial.best_stop(dial.sweep(data))
+    expect not loses_a_score(before, formulas[best], data)
+    expect Report(formulas[best], data.searches).mean >= Report(before, data.searches).mean
+    expect best == harmless.min_by(
+      stop => (-Report(formulas[stop], data.searches).mean, (stop - dial.start).abs())
+    )
   }
 }
