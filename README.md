@@ -13,7 +13,6 @@ It's a web page with no server, written in Stet. Stet's pages are experimental, 
 
 The spec is silent on these. The first three can mislead someone, so settle them before a release.
 
-1. **Should setting results aside be able to raise quality?** It can, and Go to best takes advantage. For the 1 in `title_match + 0.01 * sqrt(1 - spam)` it picks 0.1, which lifts 0.389 to 0.684 by setting 13 results aside. It could skip any value that sets more aside.
 3. **Are four places enough?** A file's 0.00004 is read as 0, and `clicks * (1/30000)` is always 0, with only a general notice about rounding. The page could warn when a value rounds to zero, or keep more places.
 4. **Should earlier formulas be kept?** Pinning replaces the baseline for good, and a formula that an example replaced is only in Undo. They could go in a saved list.
 5. **Should `x ?? -1 ^ 2` need parentheses?** It's read as `x ?? -(1 ^ 2)`, though `x ?? 1 ^ 2` is `(x ?? 1) ^ 2`. It could be refused.
@@ -37,6 +36,10 @@ The formula, the baseline and your file are kept in the browser, and its tabs sh
 
 **The order of a file's rows never changes quality.** Each place in a tie earns the mean gain of all the results in that tie, including any below fifth place. That goes for the searches, the mean, the baseline and scrubbing.
 - Only tested: on generated files, quality is compared with a model, and with the same file shuffled (`quality.tests`).
+
+**Go to best never lowers the mean, and never costs a result its score.** Both are measured from when you took hold of the constant. It passes over any value that sets aside a result, in any search, that had a score then. Of the rest it takes the highest mean, and then the nearest value. You can still scrub to any value by hand.
+- Proved: its choice has a mean that's no lower and loses no score, and no other value that loses none has a higher mean (`dial.stet`). A value counts as losing none just when every result that had a score still has one (`quality.stet`).
+- Only tested: that each value is judged by the formula that scrubbing there writes, and that the nearest of equals is chosen.
 
 **A missing feature is never silently zero.** A formula can say what to do without one, by `rating ?? 3` or `has(rating)`.
 - Proved: a score would be the same whatever a missing feature turned out to be, unless the formula has that feature in a `has` or on the left of a `??` (`no_guessing.stet`). So `a ?? b` never guesses at b.

@@ -49,6 +49,7 @@ test "the best stop is found wherever it is" {
   reports = List.filled_by(last_stop + 1, stop => Report {
     searches: [],
     mean: if stop == best { 0.501 } else { 0.5 },
+    set_aside: [],
   })
 
   expect dial.best_stop(reports) == best

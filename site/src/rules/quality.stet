@@ -2,6 +2,7 @@
 import ./dataset { Grade, Search }
 import ./formula { Formula }
 import ./ranking { Entry, Ranking }
+import ./score { Breakdown }
 
 // How many of the top places count.
 pub const depth = 5
@@ -11,12 +12,11 @@ pub type Quality = Decimal(3)
 
 // The best order includes results that were set aside, so losing a good one costs quality. A search
 // with no relevant result gets 0, as it does in trec_eval.
-pub fn of_search(formula: Formula, search: Search) -> Quality {
+fn of_search(search: Search, order: [Entry]) -> Quality {
   gains = search.results.map(it => gain_of(it.grade))
   best = discounted(gains.sorted().reversed().map(it => F64(it)))
   if best == 0.0 { return 0 }
 
-  order = Ranking(formula, search.results).order
   achieved = discounted(order[..min(order.size, depth)].map(it => tie_gain(it, order, gains)))
   Quality.from_float(achieved / best, :half_up) else panic("no order gains more than the best")
 }
@@ -37,10 +37,46 @@ fn discounted(gains: [F64]) -> F64 {
   total
 }
 
-// The quality of each search under one formula, and their mean.
-pub data Report { searches: List<Quality>, mean: Quality }
+// The quality of each search under one formula, their mean, and the rows that each sets aside.
+pub data Report { searches: List<Quality>, mean: Quality, set_aside: List<List<Size>> }
 
 pub fn Report.new(formula: Formula, searches: [Search]) -> Report {
-  qualities = searches.map(search => of_search(formula, search))
-  Report { mean: qualities.sum().div(max(qualities.size, 1), :half_up), searches: qualities }
+  claim result.set_aside.size == searches.size and every i in 0..searches.size {
+    lists_the_unscored(result.set_aside[i], formula, searches[i])
+  }
+
+  var qualities = List<Quality>(), set_aside = List<List<Size>>()
+  for at, search in searches {
+    invariant set_aside.size == at
+      and every i in 0..at { lists_the_unscored(set_aside[i], formula, searches[i]) }
+
+    ranked = Ranking(formula, search.results)
+    prove lists_the_unscored(ranked.set_aside, formula, search)
+    qualities.push(of_search(search, ranked.order))
+    set_aside.push(ranked.set_aside)
+  }
+
+  mean = qualities.sum().div(max(qualities.size, 1), :half_up)
+  Report { searches: qualities, mean, set_aside }
+}
+
+spec fn lists_the_unscored(rows: [Size], formula: Formula, search: Search) -> Bool {
+  (every row in rows { row < search.results.size }) and every row in 0..search.results.size {
+    rows.has(row) == (Breakdown(formula, search.results[row].features).score() is none)
+  }
+}
+
+// Whether every result that had a score before still has one. Counting them wouldn't do, since one
+// can gain a score as another loses it.
+pub fn Report.keeps_scores_of(self, before: Report) -> Bool {
+  require @set_aside.size == before.set_aside.size
+  claim result == every i in 0..@set_aside.size {
+    every row in @set_aside[i] { before.set_aside[i].has(row) }
+  }
+
+  for i, rows in @set_aside {
+    if not rows.all(row => before.set_aside[i].has(row)) { return false }
+  }
+
+  true
 }

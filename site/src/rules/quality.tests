@@ -22,7 +22,7 @@ test "a good result that's set aside is still missed" {
 
 test "each search counts the same in the mean, and one with nothing relevant gets 0" {
   expect judge(["a,3,1,", "a,2,0,", "b,0,1,", "c,1,1,"])
-    == Report { searches: [1, 0, 1], mean: 0.667 }
+    == Report { searches: [1, 0, 1], mean: 0.667, set_aside: [[], [], []] }
 }
 
 test "a tie shares its gain with a result that's below fifth place" {

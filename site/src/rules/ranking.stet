@@ -1,6 +1,6 @@
 // Puts one search's results in order. A result is known by its row, which is its position in the
 // search as it was supplied.
-import ./dataset { Result, Search }
+import ./dataset { Result }
 import ./formula { Formula }
 import ./number { Number }
 import ./score { Breakdown }
@@ -91,8 +91,4 @@ pub fn Ranking.is_tied(self, entry: Entry) -> Bool {
   }
 
   @order.any(other => other.total == entry.total and other.row != entry.row)
-}
-
-pub fn count_set_aside(formula: Formula, searches: [Search]) -> Int {
-  searches.sum(search => Ranking(formula, search.results).set_aside.size)
 }

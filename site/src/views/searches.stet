@@ -1,6 +1,5 @@
 import widgets/tabs
 
-import ../rules/ranking
 import ../state/focus
 import ../state/pad
 import ./change { Change }
@@ -11,7 +10,7 @@ pub view Searches() {
   live indexes = List<Size>.filled_by(pad.data.searches.size, i => i)
 
   // Setting a bad result aside can raise the quality, so this is shown beside it.
-  live set_aside = ranking.count_set_aside(pad.formula, pad.data.searches)
+  live set_aside = pad.report.set_aside.sum(rows => rows.size)
 
   <div class="toolbar">
     <h2 class="caption">"Quality by search"</h2>
