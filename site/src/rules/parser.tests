@@ -44,6 +44,11 @@ test "a fallback or a condition doesn't swallow the terms after it" {
   expect shape("if a then 1 else if b then 2 else 3") == "+(if a 1 (if b 2 3))"
 }
 
+test "a power after a negative stand-in needs parentheses" {
+  expect complaint("a ?? -1 ^ 2")
+    == "[^] Use parentheses to say what “^” applies to, as in (x ?? -1) ^ 2 or x ?? -(1 ^ 2)."
+}
+
 test "each function's example calls the operator of its name" {
   function = each(Function.all)
   expect shape(function.example).starts_with("+({function.name.replace("cap", "min")} ")

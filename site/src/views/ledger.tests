@@ -138,3 +138,21 @@ test "a term that's wider than its pane can be scrolled from the keyboard" {
   expect tab.value("Formula") == wide
   expect becomes_true(5s, () => tab.bounding_box(css(".words", text: "age_days")).x < before.x)
 }
+
+test "parentheses say what a power after a negative stand-in applies to" {
+  tab = open_tab("/")
+  for (text, with_rating, without) in [
+    ("(rating ?? -1) ^ 2", "24.0100", "1.0000"),
+    ("rating ?? -(1 ^ 2)", "4.9000", "-1.0000"),
+    ("rating ?? -1", "4.9000", "-1.0000"),
+  ] {
+    tab.type("Formula", text)
+    tab.press_in("Wild yeast: feeding, storing and reviving it", "enter")
+    expect tab.texts(css(".total")) == [with_rating]
+    tab.press_in(unrated, "enter")
+    expect tab.texts(css(".total")) == [without]
+  }
+
+  tab.type("Formula", "rating ?? -1 ^ 2")
+  expect tab.has_text(css("#mistake"), "Line 1: Use parentheses")
+}
