@@ -49,6 +49,24 @@ test "a power after a negative stand-in needs parentheses" {
     == "[^] Use parentheses to say what “^” applies to, as in (x ?? -1) ^ 2 or x ?? -(1 ^ 2)."
 }
 
+test "a negative stand-in reads as it would in parentheses, or is refused before a power" {
+  stand_in =
+    each("-", "- -") + each("1", "b", "(b + 1)", "(b ^ 2)", "log(b)", "has(b)", "b ?? 1", "b ?? -1")
+  (before, after) = each(("", ""), ("2 ^ ", ""), ("-c ?? ", ""), ("max(c, ", ")"))
+  operator = each("^", "*", "/", "+", "-", "<", "and")
+  bare = "({before}a ?? {stand_in} {operator} c ^ 2{after})"
+  if operator == "^" {
+    expect complaint(bare).starts_with("[^] Use parentheses")
+  } else {
+    expect shape(bare) == shape("({before}a ?? ({stand_in}) {operator} c ^ 2{after})")
+  }
+}
+
+test "a power needs no parentheses where the stand-in has no minus of its own" {
+  expect shape("a ?? 1 ^ -b ^ 2") == "+(power (?? a 1) (negate (power b 2)))"
+  expect shape("2 * -a ?? 1 ^ 2") == "+(multiply 2 (negate (power (?? a 1) 2)))"
+}
+
 test "each function's example calls the operator of its name" {
   function = each(Function.all)
   expect shape(function.example).starts_with("+({function.name.replace("cap", "min")} ")
