@@ -110,16 +110,24 @@ fn Parser.product(edit self) -> Size fails Mistake | TooDeep {
   }
 }
 
-fn Parser.factor(edit self) -> Size fails Mistake | TooDeep {
+fn Parser.factor(edit self, is_stand_in: Bool = false) -> Size fails Mistake | TooDeep {
   max_depth 60
 
   start = @start()
   if @eat("-") {
-    operand = @factor()
+    operand = @factor(is_stand_in: is_stand_in)
     return @add(:unary(:negate, operand), start)
   }
 
   base = @fallback()
+
+  // A power here would be part of the stand-in, though `x ?? 1 ^ 2` raises the whole fallback.
+  if is_stand_in and @next().text == "^" {
+    fail @mistake(
+      "Use parentheses to say what “^” applies to, as in (x ?? -1) ^ 2 or x ?? -(1 ^ 2)."
+    )
+  }
+
   if not @eat("^") { return base }
   exponent = @factor()
   @add(:binary(:power, base, exponent), start)
@@ -129,7 +137,7 @@ fn Parser.fallback(edit self) -> Size fails Mistake | TooDeep {
   start = @start()
   var preferred = @atom()
   while @eat("??") {
-    otherwise = if @next().text == "-" { @factor() } else { @atom() }
+    otherwise = if @next().text == "-" { @factor(is_stand_in: true) } else { @atom() }
     preferred = @add(:fallback(preferred, otherwise), start)
   }
 

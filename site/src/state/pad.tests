@@ -1,3 +1,4 @@
+import json
 import test_tabs { BrowserTab, css, open_tab, wait }
 import ../rules/recipes
 import ../steps { open_csv }
@@ -111,5 +112,15 @@ test "Undo and Redo reach every formula, whatever else either tab saves between 
     expect tab.has_text(css("#mistake"), "There's no feature") != text.contains("bm25")
     expect tab.count(css(".results .score")) == 2
     tab.press("ctrl+shift+z")
+  }
+}
+
+test "a saved formula that now needs parentheses opens intact, with its mistake" {
+  text = "rating ?? -1 ^ 2"
+  tab = open_tab("/")
+  tab.store(:local, "workpad", json.encode(Saved { text, last_working: text }), is_heard: false)
+  for _ in 0..2 {
+    tab.reload()
+    expect tab.value("Formula") == text and tab.has_text(css("#mistake"), "Use parentheses")
   }
 }
