@@ -22,6 +22,12 @@ pub fn parse(text: Str, features: [Text]) -> Formula fails Mistake {
   parser.built
 }
 
+// Whether the text could be read if the data had every feature that it names.
+pub fn is_well_formed(text: Str) -> Bool {
+  _ = parse(text, tokens.split(text).map(token => token.text)) catch _ { return false }
+  true
+}
+
 fn advice_on_leftover(text: Str) -> Text {
   if comparison_for(text) is not none or text is "and" | "or" {
     return "Put a condition in parentheses, or between “if” and “then”."

@@ -20,6 +20,8 @@ pub view TopBar() {
         } else if pad.baseline_report is some(pinned) {
           <Change by={pad.report.mean - pinned.mean}/>
           <span class="muted">" on baseline"</span>
+        } else if pad.baseline_has_mistake {
+          <span class="muted">"baseline has a mistake"</span>
         } else {
           <span class="muted">"baseline doesn't fit this data"</span>
         }
@@ -36,8 +38,8 @@ pub view TopBar() {
       </button>
       <button
         class="small ghost"
-        disabled={pad.baseline is none or pad.baseline?.text == pad.editor.text}
-        on.click={if pad.baseline is some(pinned) { pad.replace_text(pinned.text) }}
+        disabled={not pad.can_return_to_baseline}
+        on.click={pad.return_to_baseline()}
       >
         "Back to baseline"
       </button>

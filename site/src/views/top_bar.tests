@@ -1,5 +1,7 @@
+import json
 import test_tabs { becomes_true, css, open_tab, role }
 
+import ../state/saved_work { Saved }
 import ../steps { open_csv }
 
 with test_tabs
@@ -58,6 +60,18 @@ test "with any file, changes are measured against the pinned formula or not at a
       expect tab.value("Formula") == "clicks + spam"
     }
   }
+}
+
+test "a saved baseline that now needs parentheses says so, and can be brought back to mend" {
+  baseline = "rating ?? -1 ^ 2"
+  tab = open_tab("/")
+  tab.store(:local, "workpad", json.encode(Saved { baseline }), is_heard: false)
+  tab.reload()
+  expect tab.is_visible("baseline has a mistake") and tab.count(css(".change, .move")) == 0
+
+  tab.click("Back to baseline")
+  expect tab.value("Formula") == baseline and tab.has_text(css("#mistake"), "Use parentheses")
+  expect tab.is_disabled("Back to baseline")
 }
 
 test "the keyboard can bring up what quality means" {
