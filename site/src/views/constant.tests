@@ -76,3 +76,9 @@ test "Enter takes hold of a constant, and a second Enter keeps it" {
   tab.press("escape")
   expect tab.count(css(".tuner")) == 0 and tab.texts(css(weight)) == ["1.55"]
 }
+
+test "Alt+Left, the browser's Back, leaves a constant alone" {
+  tab = open_tab("/")
+  tab.press_in(css(".term-1 .constant"), "alt+left")
+  expect tab.texts(css(".term-1 .constant")) == ["2"] and tab.count(css(".tuner")) == 0
+}
