@@ -82,3 +82,19 @@ test "Alt+Left, the browser's Back, leaves a constant alone" {
   tab.press_in(css(".term-1 .constant"), "alt+left")
   expect tab.texts(css(".term-1 .constant")) == ["2"] and tab.count(css(".tuner")) == 0
 }
+
+test "no arrow with Alt, Ctrl or Meta changes a constant, from its box or its slider" {
+  set_time_limit(120s)
+  tab = open_tab("/")
+  tab.click(css(weight))
+  tab.focus(each(css(weight), "Value of the constant"))
+  for held in ["alt", "ctrl", "meta", "alt+shift", "ctrl+shift", "meta+shift"] {
+    for arrow in ["left", "right", "up", "down"] {
+      tab.press("{held}+{arrow}")
+      expect tab.texts(css(weight)) == ["1.5"]
+    }
+  }
+
+  tab.press("left")
+  expect tab.texts(css(weight)) == ["1.45"]
+}
