@@ -21,7 +21,7 @@ The spec is silent on these. The first three can mislead someone, so settle them
 - **Write a formula** such as `3 * title_match + decay(age_days, 90) + cap(clicks ?? 0, 500) / 500`. Reference lists the features, functions and conditions. While there's a mistake in it, the last formula that worked stays in use.
 - **Click a result** to write its values above every part of the formula.
 - **Press Compare on another** to see which terms put one above the other, and which one feature would help the lower one most.
-- **Drag a boxed number,** or use the arrow keys on it. A chart for each search shows where it gains and where it suffers. Escape puts the number back. The range runs from zero to over twice the number, so keep it and take hold again to go further.
+- **Drag a boxed number,** or use the arrow keys on it. With Alt, Ctrl or Meta, they leave it alone. A chart for each search shows where it gains and where it suffers. Escape puts the number back. The range runs from zero to over twice the number, so keep it and take hold again to go further.
 - **Pin a baseline** to measure later changes in quality and in place against it. While the data lacks one of its features, it stays pinned, and no changes are shown.
 - **Open your own searches** from a CSV file, under Data.
 

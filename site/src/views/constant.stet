@@ -29,6 +29,8 @@ pub view Constant(part: Size, amount: Value) {
   }
 
   fn press(event: KeyEvent) {
+    if is_shortcut_arrow(event) { return }
+
     direction = match event.key {
       "ArrowRight" | "ArrowUp" => 1
       "ArrowLeft" | "ArrowDown" => -1
@@ -58,4 +60,9 @@ pub view Constant(part: Size, amount: Value) {
   >
     {number.plain(amount)}
   </span>
+}
+
+// With Alt, Ctrl or Meta, an arrow is a shortcut such as Back, and mustn't change a constant.
+pub fn is_shortcut_arrow(event: KeyEvent) -> Bool {
+  event.key.starts_with("Arrow") and (event.alt or event.ctrl or event.meta)
 }

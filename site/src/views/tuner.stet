@@ -6,6 +6,7 @@ import ../state/focus
 import ../state/pad
 import ../state/scrub
 import ./change { Change }
+import ./constant { is_shortcut_arrow }
 
 pub view Tuner() {
   if scrub.current is some(turning) { <Sweep turning={turning}/> }
@@ -71,6 +72,7 @@ view Slider(turning: Dial) {
       aria-valuetext={number.plain(turning.value_at(scrub.stop))}
       value={scrub.stop}
       on.input={scrub.move_to(F64(value))}
+      on.keydown={if is_shortcut_arrow(event) { event.prevent_default() }}
     />
     <span>{number.plain(turning.value_at(last_stop))}</span>
   </div>
