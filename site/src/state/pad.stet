@@ -26,10 +26,12 @@ pub var editor = @saved.value.draft(@data.features)
 var baseline_text = @saved.value.baseline
 pub live baseline: Formula? = parser.parse(@baseline_text, @data.features) catch _ { none }
 
-// A baseline may have been pinned before its way of writing was refused. She can go back to mend it.
+// A baseline may have been pinned before its way of writing was refused. She can go back to mend
+// it.
 pub live baseline_has_mistake = not parser.is_well_formed(@baseline_text)
-pub live can_return_to_baseline = (@baseline is not none or @baseline_has_mistake)
-  and @editor.text != @baseline_text
+
+pub live can_return_to_baseline =
+  (@baseline is not none or @baseline_has_mistake) and @editor.text != @baseline_text
 
 // This goes up whenever the formula changes, except by scrubbing.
 pub var revision = 0

@@ -124,3 +124,11 @@ test "a saved formula that now needs parentheses opens intact, with its mistake"
     expect tab.value("Formula") == text and tab.has_text(css("#mistake"), "Use parentheses")
   }
 }
+
+test "Ctrl+Y redoes outside the editor" {
+  tab = open_tab("/")
+  tab.click("Add spam")
+  tab.click("Undo")
+  tab.press("ctrl+y")
+  expect tab.value("Formula") == "{recipes.starter}\n+ 1 * spam"
+}
