@@ -132,3 +132,19 @@ test "Ctrl+Y redoes outside the editor" {
   tab.press("ctrl+y")
   expect tab.value("Formula") == "{recipes.starter}\n+ 1 * spam"
 }
+
+test "each key for Undo and Redo takes one step, wherever the focus is" {
+  set_time_limit(120s)
+  tab = open_tab("/")
+  for feature in ["spam", "clicks", "official"] { tab.click("Add {feature}") }
+  written = tab.value("Formula")
+  place = each("Add spam", "Formula", "Reference", css(".term-0 .constant"), css(".overall"))
+  for redo in ["ctrl+shift+z", "ctrl+y"] {
+    for (key, terms) in [("ctrl+z", 8), ("ctrl+z", 7), (redo, 8), (redo, 9)] {
+      tab.press_in(place, key)
+      expect tab.count(css(".share")) == terms
+    }
+
+    expect tab.value("Formula") == written
+  }
+}
