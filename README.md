@@ -25,7 +25,7 @@ The spec is silent on these. The first three can mislead someone, so settle them
 - **Pin a baseline** to measure later changes in quality and in place against it. While the data lacks one of its features, it stays pinned, and no changes are shown.
 - **Open your own searches** from a CSV file, under Data.
 
-The formula, the baseline and your file are kept in the browser, and its tabs share them. Undo lasts through a change of data, but not through a reload or an edit in another tab.
+The formula, the baseline and your file are kept in the browser, and its tabs share them. Ctrl+Z undoes a step, and Ctrl+Shift+Z or Ctrl+Y redoes one. Undo lasts through a change of data, but not through a reload or an edit in another tab.
 
 ## The rules that it keeps
 

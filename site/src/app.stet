@@ -21,6 +21,7 @@ type Shortcut = undo | redo | put_back
 const commands = [
   Command { id: Shortcut.undo, label: "Undo", keys: "mod+z" },
   Command { id: Shortcut.redo, label: "Redo", keys: "mod+shift+z" },
+  Command { id: Shortcut.redo, label: "Redo", keys: "mod+y" },
   Command { id: Shortcut.put_back, label: "Put the constant back", keys: "escape" },
 ]
 

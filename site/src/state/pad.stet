@@ -26,8 +26,7 @@ pub var editor = @saved.value.draft(@data.features)
 var baseline_text = @saved.value.baseline
 pub live baseline: Formula? = parser.parse(@baseline_text, @data.features) catch _ { none }
 
-// A baseline may have been pinned before its way of writing was refused. She can go back to mend
-// it.
+// A baseline can have been pinned before the parser refused formulas like it.
 pub live baseline_has_mistake = not parser.is_well_formed(@baseline_text)
 
 pub live can_return_to_baseline =

@@ -138,7 +138,7 @@ test "each key for Undo and Redo takes one step, wherever the focus is" {
   tab = open_tab("/")
   for feature in ["spam", "clicks", "official"] { tab.click("Add {feature}") }
   written = tab.value("Formula")
-  place = each("Add spam", "Formula", "Reference", css(".term-0 .constant"), css(".overall"))
+  place = each("Add spam", "Formula", "Reference", css(".term-1 .constant"), css(".overall"))
   for redo in ["ctrl+shift+z", "ctrl+y"] {
     for (key, terms) in [("ctrl+z", 8), ("ctrl+z", 7), (redo, 8), (redo, 9)] {
       tab.press_in(place, key)

@@ -54,8 +54,11 @@ view FeatureButtons() {
   </div>
 }
 
-// The field's own Undo only knows what was typed, so its keys go to the page's.
+// The field's own Undo only knows what was typed, so its keys go to the page's. Outside the field,
+// the page hears them itself.
 fn undo_by_key(event: KeyEvent) {
+  if not event.in_text_field { return }
+
   match shortcuts.keys_of(event) else "" {
     "mod+z" => pad.step_back()
     "mod+shift+z" | "mod+y" => pad.step_forward()
