@@ -112,3 +112,27 @@ test "the page shows what the model does, for random formulas and every pair of 
     expect tab.texts(css(".why code")) == failing.map(i => quoted(terms[i]))
   }
 }
+
+test "a step that rounds to zero says so, and the next step uses 0" with test_tabs {
+  tab = open_tab("/")
+  tab.type("Formula", "clicks * {each("decay", "gauss")}(age_days, 7)")
+  expect tab.texts(css(".picked")) == ["A sourdough starter in seven days"]
+  expect tab.texts(css(".value, .total")) == ["0", "48000", "≈0", "1100", "0.0000"]
+}
+
+test "a cell that rounds to zero is told from a zero and a blank, even after a reload"
+    with test_tabs {
+  tab = open_tab("/")
+  open_csv(tab, "search,title,grade,x\nq,a,3,0.00004\nq,b,1,0\nq,c,0,\nq,d,0,0.00005")
+  tab.click("Close")
+  tab.type("Formula", "x")
+  for _ in 0..2 {
+    for (title, shown) in [("a", "≈0"), ("b", "0"), ("c", "missing"), ("d", "0.0001")] {
+      tab.press_in(css(".title", text: title), "enter")
+      expect tab.texts(css(".value")) == [shown]
+    }
+
+    expect tab.texts(css(".result:has(.tie) .title")) == ["a", "b"]
+    tab.reload()
+  }
+}
