@@ -2,9 +2,9 @@
 // uses only the operators and the printing of a number, which have checks of their own.
 import random { Rng }
 
+import ./dataset { Result }
 import ./number { Number, Value }
 import ./operators { Answer, Binary, Unary }
-import ./outcomes { Features }
 
 pub type Tree =
   | constant(Value)
@@ -19,14 +19,18 @@ pub type Tree =
 
 pub data Term { is_subtracted: Bool, tree: Tree }
 
-// Between them, these have a zero, a negative number, and every way to lack a feature.
+// Between them, these have a zero, a negative number, a cell that rounds to zero, and every way to
+// lack a feature.
 pub const csv: Str = """
   search,title,grade,x,y
   q,Both,0,2,0
   q,No x,1,,-1.5
   q,No y,2,0.3,
   q,Neither,3,,
+  q,Tiny y,1,0.0001,-0.00004
   """
+
+const tiny_cell = ("Tiny y", "y")
 
 const constants: List<Value> = [0, 0.5, 1, 2, 400_000]
 
@@ -122,10 +126,10 @@ pub data Note { source: Text, label: Text, is_needed: Bool }
 // One result's breakdown. A part's note comes before those of its inputs, and a constant has none.
 pub data Sheet { notes: List<Note> = [], shares: List<Number?> = [] }
 
-pub fn Sheet.new(terms: [Term], features: Features) -> Sheet {
+pub fn Sheet.new(terms: [Term], found: Result) -> Sheet {
   var sheet = Sheet {}
   for term in terms {
-    share: Number? = match sheet.note(term.tree, features, true) {
+    share: Number? = match sheet.note(term.tree, found, true) {
       :number(value) => if term.is_subtracted { -value } else { value }
       else => none
     }
@@ -144,9 +148,9 @@ pub fn Sheet.total(self) -> Number? {
 
 type Worth = number(Value) | missing | bad
 
-fn Sheet.note(edit self, tree: Tree, features: Features, is_needed: Bool) -> Worth {
+fn Sheet.note(edit self, tree: Tree, found: Result, is_needed: Bool) -> Worth {
   at = @notes.size
-  (worth, label) = @evaluate(tree, features, is_needed)
+  (worth, label) = @evaluate(tree, found, is_needed)
   if tree is not :constant(_) {
     @notes.insert(at, Note { source: tree.text(:choice), label, is_needed })
   }
@@ -154,40 +158,42 @@ fn Sheet.note(edit self, tree: Tree, features: Features, is_needed: Bool) -> Wor
   worth
 }
 
-fn Sheet.evaluate(edit self, tree: Tree, features: Features, is_needed: Bool) -> (Worth, Text) {
+fn Sheet.evaluate(edit self, tree: Tree, found: Result, is_needed: Bool) -> (Worth, Text) {
   match tree {
     :constant(value) => passed_on(:number(value))
-    :feature(name) if features.get(name) is some(value) => passed_on(:number(value))
+    :feature(name) if found.title == tiny_cell.0 and name == tiny_cell.1 => (:number(0), "≈0")
+    :feature(name) if found.features.get(name) is some(value) => passed_on(:number(value))
     :feature(_) => (:missing, "missing")
-    :has(name) => yes_or_no(:number(if features.has(name) { 1 } else { 0 }))
-    :unary(operator, a) => match @note(a, features, is_needed) {
-      :number(x) => answered(operator.apply(x), operator == :invert)
+    :has(name) => yes_or_no(:number(if found.features.has(name) { 1 } else { 0 }))
+    :unary(operator, a) => match @note(a, found, is_needed) {
+      :number(x) =>
+        answered(operator.apply(x), operator == :invert, is_zero_for_one(operator, F64(x)))
       failure => passed_on(failure)
     }
-    :binary(operator, a, b) => match (
-      @note(a, features, is_needed),
-      @note(b, features, is_needed),
-    ) {
-      (:number(x), :number(y)) =>
-        answered(operator.apply(x, y), comparison_symbol(operator) is not none)
+    :binary(operator, a, b) => match (@note(a, found, is_needed), @note(b, found, is_needed)) {
+      (:number(x), :number(y)) => answered(
+        operator.apply(x, y),
+        comparison_symbol(operator) is not none,
+        is_zero_for_two(operator, F64(x), F64(y)),
+      )
       (:bad, _) | (_, :bad) => passed_on(:bad)
       else => passed_on(:missing)
     }
     :fallback(a, b) => {
-      preferred = @note(a, features, is_needed)
-      stand_in = @note(b, features, is_needed and preferred == :missing)
+      preferred = @note(a, found, is_needed)
+      stand_in = @note(b, found, is_needed and preferred == :missing)
       passed_on(if preferred == :missing { stand_in } else { preferred })
     }
     :both(a, b) | :either(a, b) => {
-      left = @note(a, features, is_needed)
+      left = @note(a, found, is_needed)
       goes_on = if tree is :both(_, _) { left.is_yes() } else { left.is_no() }
-      right = @note(b, features, is_needed and goes_on)
+      right = @note(b, found, is_needed and goes_on)
       yes_or_no(if goes_on { right } else { left })
     }
     :choice(a, b, c) => {
-      condition = @note(a, features, is_needed)
-      if_yes = @note(b, features, is_needed and condition.is_yes())
-      if_no = @note(c, features, is_needed and condition.is_no())
+      condition = @note(a, found, is_needed)
+      if_yes = @note(b, found, is_needed and condition.is_yes())
+      if_no = @note(c, found, is_needed and condition.is_no())
       passed_on(
         if condition.is_yes() { if_yes } else if condition.is_no() { if_no } else { condition }
       )
@@ -207,9 +213,32 @@ fn yes_or_no(worth: Worth) -> (Worth, Text) {
   if worth.is_no() { (:number(0), "no (0)") } else { passed_on(worth) }
 }
 
-fn answered(answer: Answer, is_condition: Bool) -> (Worth, Text) {
+// These work the answer out again without rounding it. Where it can be too small for a float, they
+// take its logarithm, which is only endlessly low for a true zero.
+fn is_zero_for_one(operator: Unary, x: F64) -> Bool {
+  (if operator is :log | :ln { x.ln() } else { x }) == 0.0
+}
+
+fn is_zero_for_two(operator: Binary, x: F64, y: F64) -> Bool {
+  match operator {
+    :add => x + y == 0.0
+    :subtract => x - y == 0.0
+    :multiply => x * y == 0.0
+    :divide => x / y == 0.0
+    :saturate => x / (x + y) == 0.0
+    :min => min(x, y) == 0.0
+    :max => max(x, y) == 0.0
+    :power => y * x.abs().ln() == -F64.infinity()
+    :decay => -x / y == -F64.infinity()
+    :gauss => -(x / y).powi(2) == -F64.infinity()
+    else => false
+  }
+}
+
+fn answered(answer: Answer, is_condition: Bool, is_zero: Bool) -> (Worth, Text) {
   match answer {
     :value(value) if is_condition => yes_or_no(:number(value))
+    :value(value) if value == 0 and not is_zero => (:number(0), "≈0")
     :value(value) => passed_on(:number(value))
     :undefined(:too_large) => (:bad, "too large")
     :undefined(_) => (:bad, "undefined")

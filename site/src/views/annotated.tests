@@ -23,7 +23,7 @@ test "a random formula is read, worked out and labeled as the model says" (seed:
   terms = model.random_terms(seed)
   read = parser.parse(model.text_of(terms), ["x", "y"])
   for found in dataset.read(model.csv).searches[0].results {
-    (breakdown, expected) = (Breakdown(read, found.features), Sheet(terms, found.features))
+    (breakdown, expected) = (Breakdown(read, found.features), Sheet(terms, found))
     worked = breakdown.outcomes
     in_use = outcomes.parts_in_use(read, worked)
     expect read.terms.flat_map(term => notes_from(term.part, read, worked, in_use))
@@ -79,8 +79,8 @@ test "the page shows what the model does, for random formulas and every pair of 
   results = dataset.read(model.csv).searches[0].results
   for seed in 0..48 {
     terms = model.random_terms(seed)
-    sheets = results.map(it => Sheet(terms, it.features))
-    (a, b) = (seed % 4, (seed + 1 + seed / 4 % 3) % 4)
+    sheets = results.map(it => Sheet(terms, it))
+    (a, b) = (seed % 5, (seed + 1 + seed / 5 % 4) % 5)
     tab.type("Formula", "")
     tab.paste("Formula", model.text_of(terms))
     tab.press_in(css(".title", text: results[a].title), "enter")
@@ -99,7 +99,7 @@ test "the page shows what the model does, for random formulas and every pair of 
 
     // The sort is stable, so ties stay in the order of their rows.
     rows =
-      [0, 1, 2, 3].sorted_by(row => (sheets[row].total() is none, -(sheets[row].total() else 0)))
+      [0, 1, 2, 3, 4].sorted_by(row => (sheets[row].total() is none, -(sheets[row].total() else 0)))
     expect tab.texts(css(".title")) == rows.map(row => results[row].title)
     expect tab.texts(css(".results .score"))
       == rows.filter_map(row => sheets[row].total()).map(it => "{it}")
