@@ -9,7 +9,8 @@ import ./tokens
 // How relevant a person judged a result to be.
 pub type Grade = Int where 0 <= it <= 3
 
-pub data Result { title: Text, grade: Grade, features: Features }
+// `tiny_features` are those whose cells aren't zero, but were rounded to 0.
+pub data Result { title: Text, grade: Grade, features: Features, tiny_features: Set<Text> }
 
 // The results stay in the order of their rows, which is the order that settles ties.
 pub data Search { query: Text, results: List<Result> }
@@ -102,12 +103,15 @@ fn read_result(row: [Text], names: [Text]) -> Result fails BadData {
 
   grade = read_grade(row[2]) else fail BadData { message: "a grade has to be 0, 1, 2 or 3." }
 
-  var features = Features()
+  var features = Features(), tiny_features = Set<Text>()
   for i, name in names {
-    if read_feature(row[fixed_columns.size + i]) is some(value) { features[name] = value }
+    cell = row[fixed_columns.size + i]
+    value = read_feature(cell) else continue
+    features[name] = value
+    if value == 0 and not spells_zero(cell) { tiny_features.add(name) }
   }
 
-  Result { title: row[1].trim(), grade, features }
+  Result { title: row[1].trim(), grade, features, tiny_features }
 }
 
 fn read_grade(cell: Str) -> Grade? { Grade.of(try cell.trim().to_int()) }
@@ -125,6 +129,11 @@ fn read_feature(cell: Str) -> Value? fails BadData {
 // Exported features often have more than four places.
 fn read_rounded(text: Str) -> Value? {
   Value.of(try number.Number.from_float(try text.to_float(), :half_up))
+}
+
+// This goes by the digits before any exponent, since even a float reads 1e-400 as 0.
+fn spells_zero(cell: Str) -> Bool {
+  not cell.lower_ascii().cut('e').0.bytes.any(c => c is '1'..='9')
 }
 
 pub fn Dataset.result_count(self) -> Int { @searches.sum(search => search.results.size) }

@@ -22,6 +22,20 @@ test "a blank cell is missing, a zero isn't, and long fractions are rounded" {
   expect results[2].features.get("x") == 0.1235
 }
 
+test "a cell is tiny if it isn't zero but rounds to 0, however it's written" {
+  (digits, is_zero) = each(
+    ("0", true),
+    ("00.000", true),
+    (".00004", false),
+    ("0.0000499", false),
+    ("0.{"0".repeat(400)}1", false),
+  )
+  cell = "{each("", " -", "+")}{digits}{each("", "e0 ", "E-7", "e-400")}"
+  found = read("search,title,grade,x,y,z\nq,A,1,0,{cell},5e-5").searches[0].results[0]
+  expect found.features.values() == [0, 0, 0.0001]
+  expect found.tiny_features == Set.of(if is_zero { List<Text>() } else { ["y"] })
+}
+
 type Query = tea | jam | pie
 data Line { query: Query, grade: Grade, x: Value?, y: Value? }
 

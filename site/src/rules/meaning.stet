@@ -70,6 +70,7 @@ pub spec fn is_bad_arithmetic(outcome: Outcome) -> Bool {
 spec fn answered_at(part: Size, answer: Answer) -> Outcome {
   match answer {
     :value(value) => :value(value)
+    :tiny => :value(0)
     :undefined(reason) => :failed(Fault { part, reason })
   }
 }

@@ -238,8 +238,8 @@ fn is_zero_for_two(operator: Binary, x: F64, y: F64) -> Bool {
 fn answered(answer: Answer, is_condition: Bool, is_zero: Bool) -> (Worth, Text) {
   match answer {
     :value(value) if is_condition => yes_or_no(:number(value))
-    :value(value) if value == 0 and not is_zero => (:number(0), "≈0")
-    :value(value) => passed_on(:number(value))
+    :value(value) if value != 0 => passed_on(:number(value))
+    :value(_) | :tiny => (:number(0), if is_zero { "0" } else { "≈0" })
     :undefined(:too_large) => (:bad, "too large")
     :undefined(_) => (:bad, "undefined")
   }

@@ -43,7 +43,8 @@ pub fn Reason.describe(self) -> Text {
   }
 }
 
-pub type Answer = value(Value) | undefined(Reason)
+// A `tiny` answer isn't zero, but rounds to 0.
+pub type Answer = value(Value) | tiny | undefined(Reason)
 
 // A condition is 1 if it holds and 0 if it doesn't.
 pub fn truth(holds: Bool) -> Value {
@@ -59,10 +60,10 @@ pub fn Unary.apply(self, x: Value) -> Answer {
     :invert => :value(truth(x == 0))
     :abs => in_range(Number(x).abs())
     :log | :ln if x <= 0 => :undefined(:bad_logarithm)
-    :log => rounded(F64(x).log10())
-    :ln => rounded(F64(x).ln())
+    :log => rounded(F64(x).log10(), may_be_zero: x == 1)
+    :ln => rounded(F64(x).ln(), may_be_zero: x == 1)
     :sqrt if x < 0 => :undefined(:bad_root)
-    :sqrt => rounded(F64(x).sqrt())
+    :sqrt => rounded(F64(x).sqrt(), may_be_zero: x == 0)
   }
 }
 
@@ -73,7 +74,7 @@ pub fn Binary.apply(self, x: Value, y: Value) -> Answer {
   match self {
     :add => in_range(x + y)
     :subtract => in_range(x - y)
-    :multiply => in_range(Number(x).mul(Number(y), :half_up))
+    :multiply => from_rounded(Number(x).mul(Number(y), :half_up), may_be_zero: x == 0 or y == 0)
     :divide => quotient(x, y)
     :power => power(x, y)
     :min => :value(min(x, y))
@@ -101,16 +102,23 @@ fn quotient(x: Value, y: Number) -> Answer {
 
   if y == 0 { return :undefined(:division_by_zero) }
   (top, bottom) = if y < 0 { (-x, -y) } else { (x, y) }
-  in_range(Number.from_ratio(top.units, bottom.units, :half_up))
+  from_rounded(Number.from_ratio(top.units, bottom.units, :half_up), may_be_zero: x == 0)
 }
 
 fn power(base: Value, exponent: Value) -> Answer {
   if base == 0 and exponent < 0 { return :undefined(:division_by_zero) }
   raised = F64(base).pow(F64(exponent))
-  if raised.is_nan() { :undefined(:bad_root) } else { rounded(raised) }
+  if raised.is_nan() { :undefined(:bad_root) } else { rounded(raised, may_be_zero: base == 0) }
 }
 
-fn rounded(x: F64) -> Answer { in_range(Number.from_float(x, :half_up)) }
+// `may_be_zero` has to come from the inputs, since an answer can be too small even for a float.
+fn rounded(x: F64, may_be_zero: Bool = false) -> Answer {
+  from_rounded(Number.from_float(x, :half_up), may_be_zero)
+}
+
+fn from_rounded(answer: Number?, may_be_zero: Bool) -> Answer {
+  if answer == 0 and not may_be_zero { :tiny } else { in_range(answer) }
+}
 
 fn in_range(answer: Number?) -> Answer {
   if answer is some(x) and Value.of(x) is some(value) { return :value(value) }

@@ -6,6 +6,21 @@ test "products and quotients round halves away from zero" {
   expect Binary.divide.apply(2, -3) == :value(-0.6667)
 }
 
+test "an answer is tiny if it's under half of the last place, and isn't zero" {
+  expect Binary.multiply.apply(0.0001, 0.5) == :value(0.0001)
+  expect Binary.multiply.apply(each(0.0001, -0.0001), 0.4999) == :tiny
+  expect Binary.divide.apply(1, 20_000) == :value(0.0001)
+  expect Binary.divide.apply(1, 20_000.0001) == :tiny
+  expect Binary.saturate.apply(1, 30_000) == :tiny
+  expect each(Binary.multiply, Binary.divide, Binary.saturate).apply(0, 30_000) == :value(0)
+}
+
+test "a power of a half is tiny all the way down, through the smallest floats and past them" {
+  for halvings in 15..1100 {
+    expect Binary.decay.apply(Number.units(halvings * 10_000), 1) == :tiny
+  }
+}
+
 test "each curve is a half at its halfway point" {
   curve = each(Binary.decay, Binary.gauss, Binary.saturate)
   expect curve.apply(30, 30) == :value(0.5)
@@ -62,7 +77,7 @@ test "no operator panics, or blames a feature" (unary: Unary, binary: Binary, x:
 // sixty digits by a separate program.
 test "logarithms, from the smallest value to the largest" {
   expect Unary.log.apply(0.0001) == :value(-4)
-  expect Unary.log.apply(0.9999) == :value(0)
+  expect Unary.log.apply(0.9999) == :tiny
   expect Unary.log.apply(1) == :value(0)
   expect Unary.log.apply(48001) == :value(4.6813)
   expect Unary.log.apply(99999999999.9999) == :value(11)
@@ -82,17 +97,17 @@ test "powers and curves, of zero, negative and extreme values" {
   expect Binary.power.apply(0.5, 5) == :value(0.0313)
   expect Binary.power.apply(-0.5, 5) == :value(-0.0313)
   expect Binary.power.apply(10, 11) == :value(100000000000)
-  expect Binary.power.apply(10, -400) == :value(0)
+  expect Binary.power.apply(10, -400) == :tiny
   expect Binary.power.apply(99999999999.9999, 1) == :value(99999999999.9999)
   expect Binary.decay.apply(0, 30) == :value(1)
   expect Binary.decay.apply(7, 90) == :value(0.9475)
   expect Binary.decay.apply(-60, 30) == :value(4)
   expect Binary.decay.apply(150, 30) == :value(0.0313)
-  expect Binary.decay.apply(99999999999, 0.0001) == :value(0)
+  expect Binary.decay.apply(99999999999, 0.0001) == :tiny
   expect Binary.gauss.apply(0, 30) == :value(1)
   expect Binary.gauss.apply(7, 90) == :value(0.9958)
   expect Binary.gauss.apply(-60, 30) == :value(0.0625)
-  expect Binary.gauss.apply(99999999999, 0.0001) == :value(0)
+  expect Binary.gauss.apply(99999999999, 0.0001) == :tiny
   expect Binary.power.apply(0, 0) == :value(1)
   expect Binary.decay.apply(-37, 1) == :undefined(:too_large)
 }

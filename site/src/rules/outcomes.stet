@@ -72,6 +72,7 @@ pub fn Outcome.is_missing(self) -> Bool { self is :failed(fault) and fault.reaso
 fn blame(part: Size, answer: Answer) -> Outcome {
   match answer {
     :value(value) => :value(value)
+    :tiny => :value(0)
     :undefined(reason) => :failed(Fault { part, reason })
   }
 }

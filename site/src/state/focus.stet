@@ -2,6 +2,7 @@
 import ../rules/gap { Gap }
 import ../rules/outcomes
 import ../rules/ranking { Ranking }
+import ../rules/rounding
 import ../rules/score { Breakdown }
 import ./pad
 
@@ -13,6 +14,7 @@ pub data Pick {
   title: Text,
   breakdown: Breakdown,
   parts_in_use: List<Bool>,
+  tiny_parts: List<Bool>,
 }
 
 data Selection { data_revision: Int, search: Size = 0, row: Size = 0, compared_row: Size? = none }
@@ -62,7 +64,9 @@ fn top_of(index: Size) -> Selection {
 fn pick(letter: Letter, row: Size) -> Pick {
   breakdown = @ranked.breakdowns[row]
   parts_in_use = outcomes.parts_in_use(pad.formula, breakdown.outcomes)
-  Pick { letter, row, title: @search.results[row].title, breakdown, parts_in_use }
+  found = @search.results[row]
+  tiny_parts = rounding.tiny_parts(pad.formula, found, breakdown.outcomes)
+  Pick { letter, row, title: found.title, breakdown, parts_in_use, tiny_parts }
 }
 
 fn gap_between(chosen: [Pick]) -> Gap? {

@@ -60,6 +60,7 @@ view Values(part: Size, step: Step) {
   live agree = focus.picks is [a, b]
     and a.breakdown.outcomes[part] == b.breakdown.outcomes[part]
     and a.parts_in_use[part] == b.parts_in_use[part]
+    and a.tiny_parts[part] == b.tiny_parts[part]
 
   <div class="values">
     for pick in focus.picks {
@@ -72,14 +73,15 @@ view Values(part: Size, step: Step) {
         class.failed={outcome is :failed(_)}
         class.origin={outcome is :failed(fault) and fault.part == part}
       >
-        {label(outcome, step, part)}
+        {label(outcome, step, part, pick.tiny_parts[part])}
       </span>
     }
   </div>
 }
 
-fn label(outcome: Outcome, step: Step, part: Size) -> Text {
+fn label(outcome: Outcome, step: Step, part: Size, is_tiny: Bool) -> Text {
   match outcome {
+    :value(_) if is_tiny => "≈0"
     :value(value) if step.is_condition() => if value == 0 { "no (0)" } else { "yes (1)" }
     :value(value) => number.plain(value)
     :failed(fault) if fault.part != part => "no value"

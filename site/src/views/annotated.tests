@@ -3,20 +3,27 @@ import test_tabs { BrowserTab, css, open_tab }
 import ../rules/dataset
 import ../rules/model { Note, Sheet }
 import ../rules/parser
+import ../rules/rounding
 import ../rules/score { Breakdown }
 import ../steps { open_csv }
 
-fn notes_from(part: Size, read: Formula, worked: [Outcome], in_use: [Bool]) -> List<Note> {
+fn notes_from(
+  part: Size,
+  read: Formula,
+  worked: [Outcome],
+  in_use: [Bool],
+  tiny: [Bool],
+) -> List<Note> {
   (step, span) = (read.parts[part].step, read.parts[part].span)
   if step is :constant(_) { return [] }
 
   note = Note {
     source: read.quote(span),
-    label: label(worked[part], step, part),
+    label: label(worked[part], step, part, tiny[part]),
     is_needed: in_use[part],
   }
 
-  [note] + step.inputs().flat_map(input => notes_from(input, read, worked, in_use))
+  [note] + step.inputs().flat_map(input => notes_from(input, read, worked, in_use, tiny))
 }
 
 test "a random formula is read, worked out and labeled as the model says" (seed: Int) {
@@ -26,7 +33,8 @@ test "a random formula is read, worked out and labeled as the model says" (seed:
     (breakdown, expected) = (Breakdown(read, found.features), Sheet(terms, found))
     worked = breakdown.outcomes
     in_use = outcomes.parts_in_use(read, worked)
-    expect read.terms.flat_map(term => notes_from(term.part, read, worked, in_use))
+    tiny = rounding.tiny_parts(read, found, worked)
+    expect read.terms.flat_map(term => notes_from(term.part, read, worked, in_use, tiny))
       == expected.notes
     expect read.terms.map(term => score.share_of(term, worked)) == expected.shares
     expect breakdown.score()?.total == expected.total()
@@ -133,6 +141,9 @@ test "a cell that rounds to zero is told from a zero and a blank, even after a r
     }
 
     expect tab.texts(css(".result:has(.tie) .title")) == ["a", "b"]
+    tab.press_in(css(".title", text: "a"), "enter")
+    tab.press_in("Compare with b", "enter")
+    expect tab.texts(css(".value")) == ["≈0", "0"]
     tab.reload()
   }
 }
