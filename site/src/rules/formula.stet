@@ -69,6 +69,11 @@ pub fn Formula.add_term(edit self, term: Term) {
   @terms.push(term)
 }
 
+// The position of the term that a part is in. A term's parts come after those of the one before.
+pub fn Formula.term_of(self, part: Size) -> Size {
+  @terms.partition_point(term => term.part < part)
+}
+
 // The text of a span on one line, without its comments.
 pub fn Formula.quote(self, span: Span) -> Text {
   code = @text[span.start..span.end].lines().map(line => line.cut('#').0).join(" ")

@@ -146,6 +146,14 @@ pub fn Sheet.total(self) -> Number? {
   total
 }
 
+// How many results have a score, and a ≈0 in one term that isn't struck out.
+pub fn count_tiny(term: Term, terms: [Term], results: [Result]) -> Int {
+  results.count(
+    found => Sheet(terms, found).total() is not none
+      and Sheet([term], found).notes.any(it => it.label == "≈0" and it.is_needed)
+  )
+}
+
 type Worth = number(Value) | missing | bad
 
 fn Sheet.note(edit self, tree: Tree, found: Result, is_needed: Bool) -> Worth {

@@ -100,6 +100,9 @@ test "the page shows what the model does, for random formulas and every pair of 
     for i in 0..terms.size {
       has_failed = sheets[a].shares[i] is none or sheets[b].shares[i] is none
       expect tab.is_visible(css("li.term-{i}.failing")) == has_failed
+      count = model.count_tiny(terms[i], terms, results)
+      expect tab.texts(css(".term-{i} .rounding")).join("")
+        == (if count == 0 { "" } else { "Rounds to 0 for {count.with_noun("result", "results")}" })
     }
 
     drawn = tab.texts(css("li .sign, .words, .constant")).join("").replace("−", "-")
@@ -138,6 +141,7 @@ test "a cell that rounds to zero is told from a zero and a blank, even after a r
     for (title, shown) in [("a", "≈0"), ("b", "0"), ("c", "missing"), ("d", "0.0001")] {
       tab.press_in(css(".title", text: title), "enter")
       expect tab.texts(css(".value")) == [shown]
+      expect tab.texts(css(".rounding")) == ["Rounds to 0 for 1 result"]
     }
 
     expect tab.texts(css(".result:has(.tie) .title")) == ["a", "b"]

@@ -1,4 +1,4 @@
-import test_tabs { css, open_blank_tab, open_tab }
+import test_tabs { BrowserTab, css, open_blank_tab, open_tab }
 
 with test_tabs
 
@@ -97,4 +97,30 @@ test "no arrow with Alt, Ctrl or Meta changes a constant, from its box or its sl
 
   tab.press("left")
   expect tab.texts(css(weight)) == ["1.45"]
+}
+
+test "no constant moves when lines about rounding come and go during a drag" {
+  tab = open_tab("/")
+  (width, height) = each((1280, 800), (390, 2600))
+  tab.resize(width, height)
+
+  // Taking the 5 to 0 sets every result aside, so the lines of all three terms go.
+  tab.type("Formula", "spam / 90000 + title_match / 5 / 90000 + spam / 90000")
+  divisor = css(".constant", text: "5")
+  tab.point_at(divisor, 5, 5)
+  tab.pointer_down()
+  heights = tab.bounding_boxes(css(".ledger li")).map(it => it.height)
+  before = place_in_ledger(tab)
+  for (x, lines) in [(-100.0, 0), (5.0, 3)] {
+    tab.point_at(css(".constant.open"), x, 5)
+    expect tab.count(css(".rounding")) == lines
+    expect tab.bounding_boxes(css(".ledger li")).map(it => it.height) == heights
+    expect place_in_ledger(tab) == before
+  }
+}
+
+// On a phone, the results are above the breakdown, and take more room when they're set aside.
+fn place_in_ledger(tab: BrowserTab) -> (F64, F64) {
+  (held, ledger) = (tab.bounding_box(css(".constant.open")), tab.bounding_box(css(".ledger")))
+  (held.x - ledger.x, held.y - ledger.y)
 }

@@ -15,6 +15,19 @@ ol { margin: 0.5rem 0 0; padding: 0; list-style: none; }
 .signed { display: flex; align-items: end; gap: 0.625rem; max-width: 100%; }
 .failing { background: color-mix(in srgb, var(--loss) 7%, transparent); }
 
+/* Every term keeps room for this line, so that its coming and going can't move a constant. */
+li.line { position: relative; padding-bottom: 0.9375rem; }
+
+.rounding {
+  position: absolute;
+  inset-inline-start: 2.375rem;
+  bottom: 0.0625rem;
+  color: var(--muted-foreground);
+  font-size: 0.6875rem;
+  line-height: 0.875rem;
+  white-space: nowrap;
+}
+
 /* The sign runs down the side of its term, which may take several lines. */
 .sign { display: grid; flex: 0 0 1.125rem; align-self: stretch; place-items: center; }
 

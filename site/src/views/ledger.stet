@@ -1,5 +1,6 @@
 // The formula worked out for the selected results, a term to a line, down to their scores.
 import ../rules/formula { Term }
+import ../rules/rounding
 import ../rules/score
 import ../state/focus { Pick }
 import ../state/pad
@@ -8,6 +9,8 @@ import ./annotated { Annotated }
 import ./comparison { Advantage, Explanation, Tug }
 
 pub view Ledger() {
+  live tiny_counts = rounding.count_by_term(pad.formula, pad.data.searches)
+
   <section class="ledger" aria-label="Breakdown" class.stale={pad.editor.mistake is not none}>
     for pick in focus.picks {
       <h2 class="pick-{pick.letter.name}">
@@ -20,7 +23,9 @@ pub view Ledger() {
     }
     if focus.picks is [a, b] { <Explanation a={a} b={b}/> }
     <ol>
-      for i, term in pad.formula.terms key i { <TermLine index={i} term={term}/> }
+      for i, term in pad.formula.terms key i {
+        <TermLine index={i} term={term} tiny_count={@tiny_counts[i]}/>
+      }
     </ol>
     <div class="line sum">
       <span class="sign">"="</span>
@@ -33,7 +38,7 @@ pub view Ledger() {
   </section>
 }
 
-view TermLine(index: Size, term: Term) {
+view TermLine(index: Size, term: Term, tiny_count: Int) {
   live has_failed = focus.picks.any(pick => pick.breakdown.outcomes[term.part] is :failed(_))
 
   <li class="line term-{index % 8}" class.failing={@has_failed}>
@@ -55,6 +60,9 @@ view TermLine(index: Size, term: Term) {
         <Tug difference={gap.by_term[index]} widest={gap.widest()}/>
       }
     </div>
+    if tiny_count > 0 {
+      <small class="rounding">"Rounds to 0 for {tiny_count.with_noun("result", "results")}"</small>
+    }
   </li>
 }
 

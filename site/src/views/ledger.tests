@@ -156,3 +156,16 @@ test "parentheses say what a power after a negative stand-in applies to" {
   tab.type("Formula", "rating ?? -1 ^ 2")
   expect tab.has_text(css("#mistake"), "Line 1: Use parentheses")
 }
+
+test "a term says for how many results it rounds to 0, whichever is selected" {
+  tab = open_tab("/")
+  tab.type("Formula", "clicks * decay(age_days, 7)")
+  expect tab.texts(css(".mean, .rounding")) == ["0.525", "Rounds to 0 for 23 results"]
+  tab.click(undated)
+  expect tab.texts(css(".rounding")) == ["Rounds to 0 for 23 results"]
+
+  tab.type("Formula", "clicks * (1/30000)")
+  expect tab.texts(css(".rounding")) == ["Rounds to 0 for 47 results"]
+  tab.type("Formula", "clicks * 0")
+  expect tab.count(css(".rounding")) == 0
+}
