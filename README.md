@@ -13,7 +13,6 @@ It's a web page with no server, written in Stet. Stet's pages are experimental, 
 
 The spec is silent on these. The first three can mislead someone, so settle them before a release.
 
-3. **Are four places enough?** A file's 0.00004 is read as 0, and `clicks * (1/30000)` is always 0, with only a general notice about rounding. The page could warn when a value rounds to zero, or keep more places.
 4. **Should earlier formulas be kept?** Pinning replaces the baseline for good, and a formula that an example replaced is only in Undo. They could go in a saved list.
 
 ## Using it
@@ -51,7 +50,7 @@ The formula, the baseline and your file are kept in the browser, and its tabs sh
 - Proved: a failure points at the part of that term where it began, and a feature that's called missing is one that the result lacks. A struck-out value has no effect on any that isn't (`marks.stet`).
 - Only tested: drawing the marks, with one result selected or two, and the words for each kind of failure.
 
-**The breakdown reproduces the score.** Every step is rounded to four decimal places, and the value that's shown is the one that the next step uses. So `1/3 + 1/3 + 1/3` is 0.9999, and a tiny value such as `1/30000` is 0.
+**The breakdown reproduces the score.** Every step is rounded to four decimal places, and the value that's shown is the one that the next step uses. So `1/3 + 1/3 + 1/3` is 0.9999.
 - Proved: each part's value follows from the values under it, including for `??`, `has` and conditions. That rule is written in `meaning.stet`, apart from the code that follows it.
 - Proved: `+`, `-`, `*`, `/`, `not`, comparisons, min (and so cap), max, abs and saturate give the right answer to four places, and fail only when they should (`arithmetic.stet`).
 - Proved: the terms' shares add up to the score exactly, and that's the score by which the result is ranked (`score.stet`, `ranking.stet`).
@@ -59,6 +58,10 @@ The formula, the baseline and your file are kept in the browser, and its tabs sh
 - Proved: the feature that's said to help the lower result most does raise its score, and no other raises it more, even one that the higher result lacks (`what_if.stet`).
 - Only tested: reading a formula, printing a number in full, and the answers of `^`, log, ln, sqrt, decay and gauss, which come from floats. Of those, it's just proved that they refuse a bad logarithm, square root or halfway point, and a negative power of zero.
 - Checked at run time: that the parser builds a well-formed formula of at most 400 terms, that two compared scores have the same number of terms, and that a breakdown has a value or a failure for each part.
+
+**No value is silently rounded to zero.** Where a step's own answer, or a file's cell, isn't zero but rounds to 0, however tiny it is, its part shows ≈0, and the next step uses 0. A true zero shows 0, and so does a part that's zero only because an input is 0 or ≈0. A line under the term, such as "Rounds to 0 for 23 results", counts the scored results, in all searches, that have a ≈0 there that isn't struck out. Every term keeps room for that line, so it never moves a constant. Data shows such a cell as ≈0, and Reference counts them for each feature.
+- Proved: `*`, `/` and saturate answer ≈0 just when the exact answer isn't zero but rounds to 0, and the exact operators never do. Decay and gauss never answer a plain 0. Log and ln can only for 1, and sqrt and `^` only for 0, and for those inputs they never answer ≈0 (`arithmetic.stet`). The next step gets 0 (`meaning.stet`).
+- Only tested: telling a tiny cell from a zero, writing ≈0 above the right parts, the counts, and that the line moves nothing.
 
 Apart from the one about panics, the proofs are about calls that return, and none says what the page draws. For that, random formulas are compared with a plain model (`model.tests`): thousands from their text to each part's label, and 48 on the page itself, with their values, marks, scores and order. More page tests read back the explanations, bars and charts, and compare them with figures that were worked out separately. The baseline, scrubbing, Undo and saving are only tested too. No test checks the styles that color a mark.
 

@@ -4,12 +4,12 @@ import icons { Icon }
 import extra/data_table { DataTable }
 import widgets/dialog
 
-import ../rules/dataset { Dataset }
-import ../rules/number { Number }
+import ../rules/dataset { Dataset, Result }
+import ../rules/number
 import ../state/pad
 import ./own_data { OwnData }
 
-data Row { id: Text, search: Text, title: Text, grade: Int, values: List<Number?> }
+data Row { id: Text, search: Text, title: Text, grade: Int, values: List<Text?> }
 Row is fields.Fields
 
 pub view DataSheet() {
@@ -38,7 +38,7 @@ view FeatureTable() {
       match field.strip_prefix("values.")?.to_int() {
         none => "{@table.cell_text(row, field)}"
         some(i) => if row.values[i] is some(it) {
-          {number.plain(it)}
+          {it}
         } else {
           <span class="loss">"missing"</span>
         }
@@ -65,7 +65,7 @@ fn rows_of(shown: Dataset) -> List<Row> {
   var rows = List<Row>()
   for search in shown.searches {
     for found in search.results {
-      values = shown.features.map(name => found.features.get(name).map(it => Number(it)))
+      values = shown.features.map(name => cell_for(found, name))
       rows.push(Row {
         id: "{rows.size}",
         search: search.query,
@@ -77,4 +77,12 @@ fn rows_of(shown: Dataset) -> List<Row> {
   }
 
   rows
+}
+
+fn cell_for(found: Result, feature: Str) -> Text? {
+  if found.tiny_features.has(feature) {
+    "≈0"
+  } else {
+    number.plain(try found.features.get(feature))
+  }
 }

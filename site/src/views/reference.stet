@@ -63,6 +63,11 @@ pub view Reference() {
           "Every step is rounded to four decimal places, and the value that you see is the one that's used."
         </li>
         <li>
+          "≈0 marks a step's answer, or a file's cell, that isn't zero but rounds to 0. The next step "
+          "uses 0. The line under a term counts the scored results, in all searches, that have a ≈0 "
+          "there that isn't struck out."
+        </li>
+        <li>
           "A missing feature is never taken as zero. Without a fallback, its result is set aside."
         </li>
         <li>"A value that's struck out is in a branch that wasn't taken."</li>
@@ -75,6 +80,8 @@ pub view Reference() {
 view Feature(name: Str) {
   live known = pad.data.values_of(name)
   live lacking = pad.data.result_count() - @known.size
+  live tiny =
+    pad.data.searches.sum(search => search.results.count(it => it.tiny_features.has(name)))
 
   <dt>{name}</dt>
   <dd>
@@ -82,6 +89,7 @@ view Feature(name: Str) {
     if (@known.min(), @known.max()) is (some(low), some(high)) {
       " From {number.plain(low)} to {number.plain(high)}."
     }
+    if @tiny > 0 { " It's ≈0 for {@tiny.with_noun("result", "results")}." }
     if @lacking > 0 {
       <span class="loss">" Missing for {@lacking.with_noun("result", "results")}."</span>
     }
