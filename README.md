@@ -4,10 +4,10 @@ Type a scoring formula on the left, and the results of six made-up searches reor
 
 It's a web page with no server, written in Stet. Stet's pages are experimental, and this one has only been tried in Chromium. It needs Node 22.15 or later to build, and Chromium for its tests.
 
-    stet run --watch    # serves the page, and prints its address
-    stet test           # runs the tests
-    stet prove          # proves the claims
-    stet release        # writes the site to site/dist
+    stet run --watch     # serves the page, and prints its address
+    stet test --scripts  # runs the tests, and the script that checks the marks' styles
+    stet prove           # proves the claims
+    stet release         # writes the site to site/dist
 
 ## Questions for the owner
 
@@ -48,7 +48,7 @@ The formula, the baseline and your file are kept in the browser, and its tabs sh
 **A result that can't be scored is set aside, with its failing term marked.**
 - Proved: scoring a result never panics. It has a score just when every term has a value, and otherwise it names a term that failed (`score.stet`).
 - Proved: a failure points at the part of that term where it began, and a feature that's called missing is one that the result lacks. A struck-out value has no effect on any that isn't (`marks.stet`).
-- Only tested: drawing the marks, with one result selected or two, and the words for each kind of failure.
+- Only tested: drawing the marks, with one result selected or two, and the words for each kind of failure. `site/test/marks.mjs` checks in Chromium, in light and dark, that a failure is red, that its origin and its term are tinted, and that a value that isn't used is gray and struck out.
 
 **The breakdown reproduces the score.** Every step is rounded to four decimal places, and the value that's shown is the one that the next step uses. So `1/3 + 1/3 + 1/3` is 0.9999.
 - Proved: each part's value follows from the values under it, including for `??`, `has` and conditions. That rule is written in `meaning.stet`, apart from the code that follows it.
@@ -63,7 +63,7 @@ The formula, the baseline and your file are kept in the browser, and its tabs sh
 - Proved: `*`, `/` and saturate answer ≈0 just when the exact answer isn't zero but rounds to 0, and the exact operators never do. Decay and gauss never answer a plain 0. Log and ln can only for 1, and sqrt and `^` only for 0, and for those inputs they never answer ≈0 (`arithmetic.stet`). The next step gets 0 (`meaning.stet`).
 - Only tested: telling a tiny cell from a zero, writing ≈0 above the right parts, the counts, and that the line moves nothing.
 
-Apart from the one about panics, the proofs are about calls that return, and none says what the page draws. For that, random formulas are compared with a plain model (`model.tests`): thousands from their text to each part's label, and 48 on the page itself, with their values, marks, scores and order. More page tests read back the explanations, bars and charts, and compare them with figures that were worked out separately. The baseline, scrubbing, Undo and saving are only tested too. No test checks the styles that color a mark.
+Apart from the one about panics, the proofs are about calls that return, and none says what the page draws. For that, random formulas are compared with a plain model (`model.tests`): thousands from their text to each part's label, and 48 on the page itself, with their values, marks, scores and order. More page tests read back the explanations, bars and charts, and compare them with figures that were worked out separately. The baseline, scrubbing, Undo and saving are only tested too.
 
 ## Choices and limits
 
