@@ -9,12 +9,6 @@ It's a web page with no server, written in Stet. Stet's pages are experimental, 
     stet prove           # proves the claims
     stet release         # writes the site to site/dist
 
-## Questions for the owner
-
-The spec is silent on these. The first three can mislead someone, so settle them before a release.
-
-4. **Should earlier formulas be kept?** Pinning replaces the baseline for good, and a formula that an example replaced is only in Undo. They could go in a saved list.
-
 ## Using it
 
 - **Write a formula** such as `3 * title_match + decay(age_days, 90) + cap(clicks ?? 0, 500) / 500`. Reference lists the features, functions and conditions. While there's a mistake in it, the last formula that worked stays in use.
@@ -35,7 +29,7 @@ The formula, the baseline and your file are kept in the browser, and its tabs sh
 **The order of a file's rows never changes quality.** Each place in a tie earns the mean gain of all the results in that tie, including any below fifth place. That goes for the searches, the mean, the baseline and scrubbing.
 - Only tested: on generated files, quality is compared with a model, and with the same file shuffled (`quality.tests`).
 
-**Go to best never lowers the mean, and never costs a result its score.** Both are measured from when you took hold of the constant. It passes over any value that sets aside a result, in any search, that had a score then. Of the rest it takes the highest mean, and then the nearest value. You can still scrub to any value by hand.
+**Go to best never lowers the mean, and never costs a result its score.** Both are measured from when you took hold of the constant, and not from where you've scrubbed it since. It passes over any value that sets aside a result, in any search, that had a score then. Of the rest it takes the highest mean, and then the nearest value. You can still scrub to any value by hand.
 - Proved: its choice has a mean that's no lower and loses no score, and no other value that loses none has a higher mean (`dial.stet`). A value counts as losing none just when every result that had a score still has one (`quality.stet`).
 - Only tested: that each value is judged by the formula that scrubbing there writes, and that the nearest of equals is chosen.
 
@@ -67,10 +61,12 @@ Apart from the one about panics, the proofs are about calls that return, and non
 
 ## Choices and limits
 
-- A result that's set aside still counts in the best possible order, so losing a good one costs quality. Losing a bad one can raise it, so the page shows how many are set aside.
+- A result that's set aside still counts in the best possible order, so losing a good one costs quality. Losing a bad one can raise it, so the page shows how many are set aside, and Go to best never does it.
 - A grade's gain is 2^grade − 1. A search with no relevant result has a quality of 0.
 - A failure in a branch that isn't taken does no harm. `??` stands in for a missing feature, and never for bad arithmetic. If an operator meets both, as in `(rating + 1/0) ?? 3`, the bad arithmetic counts, and the result is set aside.
 - A `^` can't follow a stand-in that begins with a minus. In place of `x ?? -1 ^ 2`, write `(x ?? -1) ^ 2` or `x ?? -(1 ^ 2)`. A saved formula like that opens as it was written, with the mistake shown. If it's the baseline, no changes are shown, and Back to baseline brings it into the editor to be mended.
+- The minus of a stand-in covers any `??` after it, so `x ?? -y ?? 3` is `x ?? -(y ?? 3)`.
+- There's one baseline, which pinning replaces, and no list of earlier formulas. One that you've replaced is only in Undo.
 - A value can be up to 100 billion, and a formula can have 400 parts, nested 40 deep, where each operator in a chain within a term adds a level. A file can have 500 results and 250 kB. With the largest formula and file together, taking hold of a constant stalls the tests' browser for about ten seconds.
 
 ## The code
