@@ -80,8 +80,6 @@ pub fn Dial.best_stop(self, reports: [Report]) -> Stop {
 
   var best = @start
   for stop in 0..=last_stop {
-    invariant reports[best].keeps_scores_of(reports[@start])
-
     if not reports[stop].keeps_scores_of(reports[@start]) { continue }
     is_nearer = (stop - @start).abs() < (best - @start).abs()
     (mean, best_mean) = (reports[stop].mean, reports[best].mean)

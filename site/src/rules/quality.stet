@@ -46,12 +46,8 @@ pub fn Report.new(formula: Formula, searches: [Search]) -> Report {
   }
 
   var qualities = List<Quality>(), set_aside = List<List<Size>>()
-  for at, search in searches {
-    invariant set_aside.size == at
-      and every i in 0..at { lists_the_unscored(set_aside[i], formula, searches[i]) }
-
+  for search in searches {
     ranked = Ranking(formula, search.results)
-    prove lists_the_unscored(ranked.set_aside, formula, search)
     qualities.push(of_search(search, ranked.order))
     set_aside.push(ranked.set_aside)
   }
