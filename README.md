@@ -32,6 +32,7 @@ The formula, the baseline and your file are kept in the browser, and its tabs sh
 **Go to best never lowers the mean, and never costs a result its score.** Both are measured from when you took hold of the constant, and not from where you've scrubbed it since. It passes over any value that sets aside a result, in any search, that had a score then. Of the rest it takes the highest mean, and then the nearest value. You can still scrub to any value by hand.
 - Proved: its choice has a mean that's no lower and loses no score, and no other value that loses none has a higher mean (`dial.stet`). A value counts as losing none just when every result that had a score still has one (`quality.stet`).
 - Only tested: that each value is judged by the formula that scrubbing there writes, and that the nearest of equals is chosen.
+- Checked at run time: that there's a report for each value, and that all cover the same number of searches.
 
 **A missing feature is never silently zero.** A formula can say what to do without one, by `rating ?? 3` or `has(rating)`.
 - Proved: a score would be the same whatever a missing feature turned out to be, unless the formula has that feature in a `has` or on the left of a `??` (`no_guessing.stet`). So `a ?? b` never guesses at b.
