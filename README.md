@@ -15,10 +15,12 @@ It's a web page with no server, written in Stet. Stet's pages are experimental, 
 - **Click a result** to write its values above every part of the formula.
 - **Press Compare on another** to see which terms put one above the other, and which one feature would help the lower one most.
 - **Drag a boxed number,** or use the arrow keys on it. With Alt, Ctrl or Meta, they leave it alone. A chart for each search shows where it gains and where it suffers. Escape puts the number back. The range runs from zero to over twice the number, so keep it and take hold again to go further.
-- **Pin a baseline** to measure later changes in quality and in place against it. While the data lacks one of its features, it stays pinned, and no changes are shown.
+- **Hold out searches** to check a gain on searches that tuning never saw. The rest are tuning searches, and the last of those can't be held out. Each kind then has its own mean, and its own chart while you scrub. Holding out or releasing a search ends a scrub, as Keep does.
+- **Tune all** sets each ticked constant, in written order, to what Go to best would offer. It repeats that until a round changes nothing, or five have run, and ends in a proposal to apply or discard. Any change to the formula, the data or what's held out ends a run and discards its proposal.
+- **Pin a baseline** to measure later changes in quality and in place against it. Each mean counts its searches that gain, suffer and stay the same, and names the one that suffers most. While the data lacks one of its features, it stays pinned, and no changes are shown.
 - **Open your own searches** from a CSV file, under Data.
 
-The formula, the baseline and your file are kept in the browser, and its tabs share them. Ctrl+Z undoes a step, and Ctrl+Shift+Z or Ctrl+Y redoes one. Undo lasts through a change of data, but not through a reload or an edit in another tab.
+The formula, the baseline, what's held out and your file are kept in the browser, and its tabs share them. Ctrl+Z undoes a step, and Ctrl+Shift+Z or Ctrl+Y redoes one. Undo lasts through a change of data, but not through a reload or an edit in another tab. Holding out is outside Undo, and applying a proposal is one step of it.
 
 ## The rules that it keeps
 
@@ -26,13 +28,19 @@ The formula, the baseline and your file are kept in the browser, and its tabs sh
 - Proved: a higher score comes first, and a tie goes to the earlier row, so two results are in the same order under every formula that ties them. Every result is either ranked once or set aside once, and counts as tied just when another has its score (`ranking.stet`).
 - Only tested: that reading a file keeps the order of its rows, and that the sentence about a tie names the result that's higher in the list.
 
-**The order of a file's rows never changes quality.** Each place in a tie earns the mean gain of all the results in that tie, including any below fifth place. That goes for the searches, the mean, the baseline and scrubbing.
+**The order of a file's rows never changes quality.** Each place in a tie earns the mean gain of all the results in that tie, including any below fifth place. That goes for the searches, the means, the baseline and scrubbing.
 - Only tested: on generated files, quality is compared with a model, and with the same file shuffled (`quality.tests`).
 
-**Go to best never lowers the mean, and never costs a result its score.** Both are measured from when you took hold of the constant, and not from where you've scrubbed it since. It passes over any value that sets aside a result, in any search, that had a score then. Of the rest it takes the highest mean, and then the nearest value. You can still scrub to any value by hand.
+**Go to best never lowers the tuning mean, and never costs a result its score.** Both are measured from when you took hold of the constant, and not from where you've scrubbed it since. It passes over any value that sets aside a result, in any search, even a held-out one, that had a score then. Of the rest it takes the highest tuning mean, and then the nearest value. You can still scrub to any value by hand.
 - Proved: its choice has a mean that's no lower and loses no score, and no other value that loses none has a higher mean (`dial.stet`). A value counts as losing none just when every result that had a score still has one (`quality.stet`).
 - Only tested: that each value is judged by the formula that scrubbing there writes, and that the nearest of equals is chosen.
 - Checked at run time: that there's a report for each value, and that all cover the same number of searches.
+
+**No held-out grade affects a value that Go to best or Tune all offers.**
+
+**Tune all never lowers the tuning mean, and never costs a result its score in any search.**
+
+**Applying a proposal changes only ticked constants, and gives exactly the figures that it showed.** The comments, the spacing and the baseline stay as they were.
 
 **A missing feature is never silently zero.** A formula can say what to do without one, by `rating ?? 3` or `has(rating)`.
 - Proved: a score would be the same whatever a missing feature turned out to be, unless the formula has that feature in a `has` or on the left of a `??` (`no_guessing.stet`). So `a ?? b` never guesses at b.
@@ -64,9 +72,14 @@ Apart from the one about panics, the proofs are about calls that return, and non
 
 - A result that's set aside still counts in the best possible order, so losing a good one costs quality. Losing a bad one can raise it, so the page shows how many are set aside, and Go to best never does it.
 - A grade's gain is 2^grade − 1. A search with no relevant result has a quality of 0.
+- A result below fifth place is drawn gray, unless it ties with the fifth.
+- Opening other data keeps the held-out searches whose names it has, and forgets the others. If that would be all of its searches, none is kept.
+- Ticks last through tuning and scrubbing, and any other change to the formula resets them.
 - A failure in a branch that isn't taken does no harm. `??` stands in for a missing feature, and never for bad arithmetic. If an operator meets both, as in `(rating + 1/0) ?? 3`, the bad arithmetic counts, and the result is set aside.
 - A `^` can't follow a stand-in that begins with a minus. In place of `x ?? -1 ^ 2`, write `(x ?? -1) ^ 2` or `x ?? -(1 ^ 2)`. A saved formula like that opens as it was written, with the mistake shown. If it's the baseline, no changes are shown, and Back to baseline brings it into the editor to be mended.
 - The minus of a stand-in covers any `??` after it, so `x ?? -y ?? 3` is `x ?? -(y ?? 3)`.
+- "Use the median" works on the rounded values, so the median of tiny cells can be 0.
+- On a phone, the results are above the breakdown, so a drag that sets results aside can move the constant that you're dragging.
 - There's one baseline, which pinning replaces, and no list of earlier formulas. One that you've replaced is only in Undo.
 - A value can be up to 100 billion, and a formula can have 400 parts, nested 40 deep, where each operator in a chain within a term adds a level. A file can have 500 results and 250 kB. With the largest formula and file together, taking hold of a constant stalls the tests' browser for about ten seconds.
 
