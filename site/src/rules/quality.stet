@@ -21,6 +21,11 @@ fn of_search(search: Search, order: [Entry]) -> Quality {
   Quality.from_float(achieved / best, :half_up) else panic("no order gains more than the best")
 }
 
+// Whether a result's grade counts toward quality, as it does if it ties with the last top place.
+pub fn counts(entry: Entry, order: [Entry]) -> Bool {
+  order.size <= depth or entry.total >= order[depth - 1].total
+}
+
 fn gain_of(grade: Grade) -> Int { (1 << grade) - 1 }
 
 // A place earns the mean gain of all the results that have its score, however far down they go. The

@@ -44,7 +44,7 @@ view Ranked(place: Size, entry: Entry, scale: Scale) {
     class="result"
     class.selected={focus.letter_of(entry.row) is not none}
     class.sliding={@resting_place == place}
-    class.uncounted={place >= quality.depth}
+    class.uncounted={not quality.counts(entry, focus.ranked.order)}
     style.translate="0 {(@resting_place - place) * 100}%"
   >
     <div class="standing">

@@ -1,6 +1,8 @@
 // The figures in the page's tests were worked out from sample.csv by a separate program.
 import test_tabs { css, open_tab }
 
+import ../steps { open_csv }
+
 with test_tabs
 
 test "the first screen ranks the first search, and judges them all" {
@@ -46,6 +48,16 @@ test "ties are marked, and keep their order whatever came before" {
     == ["Why ", "A so", "Wild"]
   expect tab.count(css(".tie")) == 3
   expect tab.texts(css(".result:has(.tie) .place")) == ["1", "2", "3"]
+}
+
+test "a result that ties with the fifth isn't gray, though those that tie lower down are" {
+  (f_score, gray) = each((5, "g"), (4, "fg"))
+  tab = open_tab("/")
+  rows = "q,a,0,9\nq,b,0,8\nq,c,0,7\nq,d,0,6\nq,e,0,5\nq,f,3,{f_score}\nq,g,0,4"
+  open_csv(tab, "search,title,grade,x\n{rows}")
+  tab.click("Close")
+  tab.type("Formula", "x")
+  expect tab.texts(css(".uncounted .title")).join("") == gray
 }
 
 test "a formula that ties everything gets no credit for the order of the sample's rows" {
