@@ -12,8 +12,11 @@ pub type Grade = Int where 0 <= it <= 3
 // `tiny_features` are those whose cells aren't zero, but were rounded to 0.
 pub data Result { title: Text, grade: Grade, features: Features, tiny_features: Set<Text> }
 
+// Constants are tuned on some searches, and the gain is checked on those that are held out.
+pub type Role = tuning | held_out
+
 // The results stay in the order of their rows, which is the order that settles ties.
-pub data Search { query: Text, results: List<Result> }
+pub data Search { query: Text, results: List<Result>, role: Role = :tuning }
 
 pub data Dataset { features: List<Text>, searches: List<Search> }
 

@@ -67,22 +67,24 @@ pub fn Dial.sweep(self, data: Dataset) -> List<Report> {
   reports
 }
 
-// The stop with the highest mean, among those that cost no result the score that it had at the
-// start. Of several, it's the one that changes the constant least.
+// The stop with the highest tuning mean, among those that cost no result, in any search, the score
+// that it had at the start. Of several, it's the one that changes the constant least.
 pub fn Dial.best_stop(self, reports: [Report]) -> Stop {
   require reports.size == last_stop + 1
   require reports.all(it => it.set_aside.size == reports[0].set_aside.size)
-  claim reports[result].mean >= reports[@start].mean
+  claim reports[result].tuning_mean >= reports[@start].tuning_mean
   claim reports[result].keeps_scores_of(reports[@start])
   claim every stop in 0..=last_stop {
-    if reports[stop].keeps_scores_of(reports[@start]) { reports[stop].mean <= reports[result].mean }
+    if reports[stop].keeps_scores_of(reports[@start]) {
+      reports[stop].tuning_mean <= reports[result].tuning_mean
+    }
   }
 
   var best = @start
   for stop in 0..=last_stop {
     if not reports[stop].keeps_scores_of(reports[@start]) { continue }
     is_nearer = (stop - @start).abs() < (best - @start).abs()
-    (mean, best_mean) = (reports[stop].mean, reports[best].mean)
+    (mean, best_mean) = (reports[stop].tuning_mean, reports[best].tuning_mean)
     if mean > best_mean or (mean == best_mean and is_nearer) { best = stop }
   }
 

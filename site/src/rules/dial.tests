@@ -1,5 +1,6 @@
 import ./examples { data_of, formula_of }
 import ./dataset { Grade }
+import ./holdout
 import ./model
 import ./score { Breakdown }
 
@@ -48,7 +49,8 @@ test "the best stop is found wherever it is" {
   best = each(0..=last_stop)
   reports = List.filled_by(last_stop + 1, stop => Report {
     searches: [],
-    mean: if stop == best { 0.501 } else { 0.5 },
+    tuning_mean: if stop == best { 0.501 } else { 0.5 },
+    held_out_mean: if stop == best { 0 } else { 1 },
     set_aside: [],
   })
 
@@ -88,8 +90,10 @@ fn loses_a_score(before: Formula, after: Formula, data: Dataset) -> Bool {
 test "the best stop costs no result its score, and no such stop is better" (
   fragile: Fragile,
   lines: Lines,
+  is_tea_held_out: Bool,
 ) {
-  data = data_of(lines.map(it => "{it.is_tea},{it.grade},{it.x},{it.y.map(y => "{y}") else ""}"))
+  rows = lines.map(it => "{it.is_tea},{it.grade},{it.x},{it.y.map(y => "{y}") else ""}")
+  data = holdout.apply(data_of(rows), if is_tea_held_out { ["true"] } else { [] })
   before = formula_of(fragile.text)
   for part in 0..before.parts.size {
     dial = for_part(before, part) else continue
@@ -100,9 +104,10 @@ test "the best stop costs no result its score, and no such stop is better" (
 
     best = dial.best_stop(dial.sweep(data))
     expect not loses_a_score(before, formulas[best], data)
-    expect Report(formulas[best], data.searches).mean >= Report(before, data.searches).mean
+    expect Report(formulas[best], data.searches).tuning_mean
+      >= Report(before, data.searches).tuning_mean
     expect best == harmless.min_by(
-      stop => (-Report(formulas[stop], data.searches).mean, (stop - dial.start).abs())
+      stop => (-Report(formulas[stop], data.searches).tuning_mean, (stop - dial.start).abs())
     )
   }
 }

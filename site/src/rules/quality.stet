@@ -1,5 +1,5 @@
 // Judges an order against the relevance grades, by normalized discounted cumulative gain (NDCG).
-import ./dataset { Grade, Search }
+import ./dataset { Grade, Role, Search }
 import ./formula { Formula }
 import ./ranking { Entry, Ranking }
 import ./score { Breakdown }
@@ -42,8 +42,14 @@ fn discounted(gains: [F64]) -> F64 {
   total
 }
 
-// The quality of each search under one formula, their mean, and the rows that each sets aside.
-pub data Report { searches: List<Quality>, mean: Quality, set_aside: List<List<Size>> }
+// The quality of each search under one formula, their means, and the rows that each sets aside.
+// With none held out, the tuning mean is that of all the searches, and the other isn't shown.
+pub data Report {
+  searches: List<Quality>,
+  tuning_mean: Quality,
+  held_out_mean: Quality,
+  set_aside: List<List<Size>>,
+}
 
 pub fn Report.new(formula: Formula, searches: [Search]) -> Report {
   claim result.set_aside.size == searches.size and every i in 0..searches.size {
@@ -57,8 +63,30 @@ pub fn Report.new(formula: Formula, searches: [Search]) -> Report {
     set_aside.push(ranked.set_aside)
   }
 
-  mean = qualities.sum().div(max(qualities.size, 1), :half_up)
-  Report { searches: qualities, mean, set_aside }
+  Report {
+    tuning_mean: mean_of(qualities, searches, :tuning),
+    held_out_mean: mean_of(qualities, searches, :held_out),
+    searches: qualities,
+    set_aside,
+  }
+}
+
+fn mean_of(qualities: [Quality], searches: [Search], role: Role) -> Quality {
+  var total: Quality = 0, count = 0
+  for i, search in searches {
+    if search.role != role { continue }
+    total += qualities[i]
+    count += 1
+  }
+
+  total.div(max(count, 1), :half_up)
+}
+
+pub fn Report.mean(self, role: Role) -> Quality {
+  match role {
+    :tuning => @tuning_mean
+    :held_out => @held_out_mean
+  }
 }
 
 spec fn lists_the_unscored(rows: [Size], formula: Formula, search: Search) -> Bool {

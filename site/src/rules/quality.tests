@@ -1,32 +1,40 @@
 import random
 
 import ./examples { data_of, formula_of }
+import ./holdout
 
 fn judge(rows: [Text]) -> Report { Report(formula_of("x"), data_of(rows).searches) }
 
-expect judge(["q,1,1,", "q,3,2,", "q,0,0,"]).mean == 1
+expect judge(["q,1,1,", "q,3,2,", "q,0,0,"]).tuning_mean == 1
 
 // This is (1 + 7 / log2(3)) / (7 + 1 / log2(3)).
-expect judge(["q,1,2,", "q,3,1,"]).mean == 0.710
+expect judge(["q,1,2,", "q,3,1,"]).tuning_mean == 0.710
 
 test "the fifth place counts, and the sixth doesn't" {
   padding: List<Text> = ["q,0,9,", "q,0,9,", "q,0,9,", "q,0,9,"]
-  expect judge(padding + ["q,3,1,"]).mean == 0.387
-  expect judge(padding + ["q,0,9,", "q,3,1,"]).mean == 0
+  expect judge(padding + ["q,3,1,"]).tuning_mean == 0.387
+  expect judge(padding + ["q,0,9,", "q,3,1,"]).tuning_mean == 0
 }
 
 test "a good result that's set aside is still missed" {
-  expect judge(["q,3,,", "q,1,1,"]).mean == 0.131
-  expect judge(["q,3,,"]).mean == 0
+  expect judge(["q,3,,", "q,1,1,"]).tuning_mean == 0.131
+  expect judge(["q,3,,"]).tuning_mean == 0
 }
 
 test "each search counts the same in the mean, and one with nothing relevant gets 0" {
   expect judge(["a,3,1,", "a,2,0,", "b,0,1,", "c,1,1,"])
-    == Report { searches: [1, 0, 1], mean: 0.667, set_aside: [[], [], []] }
+    == Report { searches: [1, 0, 1], tuning_mean: 0.667, held_out_mean: 0, set_aside: [[], [], []] }
+}
+
+test "each mean is that of its own searches' shown figures, and a half rounds up" {
+  data = data_of(["a,3,1,", "b,0,1,", "c,0,2,", "c,3,1,", "d,1,1,", "e,0,1,"])
+  report = Report(formula_of("x"), holdout.apply(data, ["b", "c"]).searches)
+  expect report.searches == [1, 0, 0.631, 1, 0]
+  expect report.mean(:tuning) == 0.667 and report.mean(:held_out) == 0.316
 }
 
 test "a tie shares its gain with a result that's below fifth place" {
-  expect judge(["q,0,9,", "q,0,8,", "q,0,7,", "q,0,6,", "q,0,5,", "q,3,5,"]).mean == 0.193
+  expect judge(["q,0,9,", "q,0,8,", "q,0,7,", "q,0,6,", "q,0,5,", "q,3,5,"]).tuning_mean == 0.193
 }
 
 // There are few scores, so that ties are common.
@@ -66,7 +74,7 @@ test "quality is NDCG to three places, with ties and results set aside" (
     gain_by_counting(lines, it => it.x.map(x => Int(x))) / best
   }
 
-  shown = judge(lines.map(it => it.row_in("q"))).mean
+  shown = judge(lines.map(it => it.row_in("q"))).tuning_mean
   expect (F64(shown) - exact).abs() <= 0.0005
 }
 
@@ -77,7 +85,7 @@ fn figures_for(rows: [Text]) -> (Map<Text, Quality>, Quality) {
   var by_query = Map<Text, Quality>()
   report = judge(rows)
   for i, search in data_of(rows).searches { by_query[search.query] = report.searches[i] }
-  (by_query, report.mean)
+  (by_query, report.tuning_mean)
 }
 
 test "reordering a file's rows changes no search's quality, nor the mean" (

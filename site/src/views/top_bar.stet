@@ -13,12 +13,12 @@ pub view TopBar() {
     <h1><Icon name={icons.list_ordered}/>"Ranking Formula Workpad"</h1>
     <p class="overall" tabindex="0" data-tip={quality_tip}>
       <span class="muted">"Quality (mean NDCG@{quality.depth})"</span>
-      <b class="mean">"{pad.report.mean}"</b>
+      <b class="mean">"{pad.report.tuning_mean}"</b>
       <span class="against">
         if pad.is_at_baseline {
           <span class="muted">"at baseline"</span>
         } else if pad.baseline_report is some(pinned) {
-          <Change by={pad.report.mean - pinned.mean}/>
+          <Change by={pad.report.tuning_mean - pinned.tuning_mean}/>
           <span class="muted">" on baseline"</span>
         } else if pad.baseline_has_mistake {
           <span class="muted">"baseline has a mistake"</span>

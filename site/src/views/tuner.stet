@@ -43,7 +43,7 @@ view Sweep(turning: Dial) {
           </button>
         </Lane>
       }
-      <Lane qualities={@reports.map(it => it.mean)} start={turning.start} tallest={@tallest}>
+      <Lane qualities={@reports.map(it => it.tuning_mean)} start={turning.start} tallest={@tallest}>
         <b>"Mean"</b>
       </Lane>
     </div>
