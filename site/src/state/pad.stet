@@ -6,6 +6,7 @@ import extra/undo
 import ../rules/dataset
 import ../rules/draft { Draft }
 import ../rules/formula { Formula }
+import ../rules/holdout
 import ../rules/parser
 import ../rules/quality { Report }
 import ./saved_work { Saved, data_from }
@@ -16,7 +17,10 @@ const typing_pause = 1s
 live saved = storage.slot("workpad", Saved {}, on.outside_change: follow_other_tab())
 
 var own_csv = @saved.value.own_csv
-pub live data = data_from(@own_csv)
+var asked_to_hold_out = @saved.value.held_out
+live data_as_read = data_from(@own_csv)
+pub live data = holdout.apply(@data_as_read, @asked_to_hold_out)
+pub live held_out = holdout.queries_of(@data)
 pub var data_revision = 0
 pub live has_own_data = @own_csv is not none
 
@@ -32,7 +36,7 @@ pub live baseline_has_mistake = not parser.is_well_formed(@baseline_text)
 pub live can_return_to_baseline =
   (@baseline is not none or @baseline_has_mistake) and @editor.text != @baseline_text
 
-// This goes up whenever the formula changes, except by scrubbing.
+// This goes up whenever the formula changes, except by scrubbing, or what's held out does.
 pub var revision = 0
 
 // `checkpoint` is the draft from before the typing or scrubbing that's under way.
@@ -87,6 +91,13 @@ fn change_data(take csv: Text?) {
   save()
 }
 
+// Holds out just these searches, and releases the rest.
+pub fn hold_out(queries: [Text]) {
+  if holdout.queries_of(holdout.apply(@data, queries)) == @held_out { return }
+  start_from(Saved { ..snapshot(), held_out: queries })
+  save()
+}
+
 pub fn step_back() {
   end_step()
   @history.undo(edit @checkpoint)
@@ -124,6 +135,7 @@ fn snapshot() -> Saved {
     last_working: @editor.formula.text,
     baseline: @baseline_text,
     own_csv: @own_csv,
+    held_out: @held_out,
   }
 }
 
@@ -134,6 +146,7 @@ fn start_from(work: Saved) {
   if work.own_csv != @own_csv { @data_revision += 1 }
   @revision += 1
   @own_csv = work.own_csv
+  @asked_to_hold_out = work.held_out
   @baseline_text = work.baseline
   @editor = work.draft(@data.features)
   @checkpoint = @editor

@@ -10,6 +10,7 @@ pub data Saved {
   last_working: Text = recipes.starter,
   baseline: Text = recipes.starter,
   own_csv: Text? = none,
+  held_out: List<Text> = [],
 }
 
 pub Saved is Json

@@ -1,12 +1,14 @@
 // Every result's grade and features.
 import fields
 import icons { Icon }
+import locale
 import extra/data_table { DataTable }
 import widgets/dialog
 
-import ../rules/dataset { Dataset, Result }
+import ../rules/dataset { Dataset, Result, Search }
 import ../rules/number
 import ../state/pad
+import ./holding_out { HeldOutMark }
 import ./own_data { OwnData }
 
 data Row { id: Text, search: Text, title: Text, grade: Int, values: List<Text?> }
@@ -36,7 +38,10 @@ view FeatureTable() {
   <data_table.Table table={@table} label="Results" cards={false} style.max-height="48dvh">
     view cell(row, field) {
       match field.strip_prefix("values.")?.to_int() {
-        none => "{@table.cell_text(row, field)}"
+        none => {
+          "{@table.cell_text(row, field)}"
+          if field == "search" and pad.held_out.has(row.search) { " " <HeldOutMark/> }
+        }
         some(i) => if row.values[i] is some(it) {
           {it}
         } else {
@@ -50,7 +55,7 @@ view FeatureTable() {
 
 fn columns_of(shown: Dataset) -> List<data_table.Column> {
   var columns: List<data_table.Column> = [
-    data_table.column("search", "Query", filter: true),
+    data_table.column("search", "Query", options: query_options(shown.searches)),
     data_table.column("title", "Title"),
     data_table.column("grade", "Grade"),
   ]
@@ -59,6 +64,16 @@ fn columns_of(shown: Dataset) -> List<data_table.Column> {
   }
 
   columns
+}
+
+fn query_options(searches: [Search]) -> List<data_table.FilterOption> {
+  var options = searches.map(search => data_table.FilterOption {
+    value: search.query,
+    label: if search.role == :held_out { "{search.query} (held out)" } else { search.query },
+  })
+
+  locale.sort_by(edit options, option => option.value)
+  options
 }
 
 fn rows_of(shown: Dataset) -> List<Row> {

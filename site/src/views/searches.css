@@ -42,7 +42,7 @@
 
 .searches :global([role=tabpanel]) { margin: 0; padding: 0; }
 
-.query { font-size: 0.75rem; line-height: 1.2; overflow-wrap: anywhere; }
+.query { flex: 1; font-size: 0.75rem; line-height: 1.2; overflow-wrap: anywhere; }
 
 .figures {
   font-size: 0.6875rem;

@@ -4,6 +4,7 @@ import ../state/focus
 import ../state/pad
 import ./change { Change }
 import ./data_sheet { DataSheet }
+import ./holding_out { HeldOutMark, HoldingOut }
 import ./results { Results }
 
 pub view Searches() {
@@ -29,6 +30,7 @@ pub view Searches() {
     >
       view label(index) {
         <span class="query">{pad.data.searches[index].query}</span>
+        if pad.data.searches[index].role == :held_out { <HeldOutMark/> }
         <span class="figures">
           <b class="quality">"{pad.report.searches[index]}"</b>
           if not pad.is_at_baseline and pad.baseline_report is some(pinned) {
@@ -37,6 +39,7 @@ pub view Searches() {
         </span>
       }
     </tabs.Tabs>
+    <HoldingOut/>
     <tabs.Panel id="searches"><Results key={focus.search_index}/></tabs.Panel>
   </section>
 }
