@@ -3,7 +3,7 @@
 import storage
 import extra/undo
 
-import ../rules/dataset
+import ../rules/dataset { Role }
 import ../rules/draft { Draft }
 import ../rules/formula { Formula }
 import ../rules/holdout
@@ -21,6 +21,10 @@ var asked_to_hold_out = @saved.value.held_out
 live data_as_read = data_from(@own_csv)
 pub live data = holdout.apply(@data_as_read, @asked_to_hold_out)
 pub live held_out = holdout.queries_of(@data)
+
+// There's a mean for each of these.
+pub live roles: List<Role> = if @held_out.is_empty() { [:tuning] } else { [:tuning, :held_out] }
+
 pub var data_revision = 0
 pub live has_own_data = @own_csv is not none
 

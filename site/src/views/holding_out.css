@@ -1,5 +1,5 @@
 .row { --gap: 0.25rem; }
-button { padding-inline: 0.5rem; border-color: var(--border); font-size: 0.75rem; }
+button { padding-inline: 0.5rem; box-shadow: inset 0 0 0 1px var(--border); font-size: 0.75rem; }
 p { margin: 0.25rem 0 0; font-size: 0.75rem; line-height: 1.3; }
 
 .held-out {

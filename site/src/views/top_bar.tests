@@ -21,6 +21,46 @@ test "quality and places are compared with the baseline" {
   expect tab.value("Formula") == "clicks"
 }
 
+test "each mean counts its searches against the baseline, and names the one that suffers most" {
+  tab = open_tab("/")
+  expect tab.count(css(".counts")) == 0
+  tab.type("Formula", "body_match")
+  expect tab.texts(css(".mean, .overall .change, .counts, .worst"))
+    == ["0.877", "+0.223", "5 gain, 1 suffer, 0 same", "renew passport"]
+
+  tab.click("Hold out every third")
+  for _ in 0..2 {
+    expect tab.texts(css(".overall > .muted, .mean, .overall .change, .counts, .worst")) == [
+      "Tuning mean", "0.947", "+0.299", "4 gain, 0 suffer, 0 same",
+      "Held-out mean", "0.737", "+0.070", "1 gain, 1 suffer, 0 same", "renew passport",
+    ]
+    tab.reload()
+  }
+
+  tab.click(css(".worst"))
+  expect tab.texts(css("[role=tab][aria-selected=true]:focus .query")) == ["renew passport"]
+}
+
+test "the counts coming and going don't move the rest of the page" {
+  set_time_limit(120s)
+  tab = open_tab("/")
+  long_name = "a search with a long name ".repeat(4)
+  open_csv(tab, "search,title,grade,x\n{long_name},a,3,1\n{long_name},b,0,0\nh,c,3,1\nh,d,0,0")
+  tab.click("Close")
+  tab.type("Formula", "1 * x")
+  tab.click("Pin as baseline")
+  if each(false, true) { tab.click("Hold out this search") }
+
+  for width in [1280, 1000, 700, 390, 320] {
+    tab.resize(width, 800)
+    height = tab.bounding_box(css(".workpad > header")).height
+    tab.type("Formula", "0 * x")
+    expect tab.count(css(".worst")) > 0 and not tab.overflows_horizontally(css("html"))
+    expect tab.bounding_box(css(".workpad > header")).height == height
+    tab.type("Formula", "1 * x")
+  }
+}
+
 test "a new baseline lasts through a reload, and can't be a broken formula" {
   tab = open_tab("/")
   tab.type("Formula", "clicks +")
