@@ -22,8 +22,9 @@ hgroup p {
   white-space: nowrap;
 }
 
-.slider, .lanes { overflow-y: auto; scrollbar-gutter: stable; scrollbar-width: thin; }
-.lanes { max-height: 32dvh; }
+/* The means are outside the list that scrolls, and keep a gutter so as to line up with it. */
+.slider, .lanes, .tuner > .lane { overflow-y: auto; scrollbar-gutter: stable; scrollbar-width: thin; }
+.lanes { max-height: 28dvh; }
 
 .slider, .lane {
   display: grid;
@@ -38,9 +39,12 @@ hgroup p {
 .slider input { width: calc(100% + 16px); max-width: none; margin: 0 -8px; }
 .slider span:last-child, .lane > b { text-align: start; }
 
+.label { display: flex; flex-wrap: wrap; align-items: center; column-gap: 0.25rem; }
+
 .name {
   all: unset;
   overflow: hidden;
+  line-height: 1rem;
   text-align: start;
   text-overflow: ellipsis;
   white-space: nowrap;
@@ -51,7 +55,8 @@ hgroup p {
 .name[aria-pressed=true] { color: var(--primary-text); font-weight: 600; }
 
 .lane:nth-child(odd) svg { background: var(--desk); }
-.lane:last-child { font-weight: 700; }
+.tuner > .lane { font-weight: 700; }
+.lanes + .lane { border-top: 1px solid var(--border); }
 
 .lane svg {
   width: 100%;

@@ -7,6 +7,8 @@ import ../state/pad
 import ../state/scrub
 import ./change { Change }
 import ./constant { is_shortcut_arrow }
+import ./holding_out { HeldOutMark }
+import ./means
 
 pub view Tuner() {
   if scrub.current is some(turning) { <Sweep turning={turning}/> }
@@ -34,19 +36,24 @@ view Sweep(turning: Dial) {
           start={turning.start}
           tallest={@tallest}
         >
-          <button
-            class="plain name"
-            aria-pressed={i == focus.search_index}
-            on.click={focus.open_search(i)}
-          >
-            {search.query}
-          </button>
+          <div class="label">
+            <button
+              class="plain name"
+              aria-pressed={i == focus.search_index}
+              on.click={focus.open_search(i)}
+            >
+              {search.query}
+            </button>
+            if search.role == :held_out { <HeldOutMark/> }
+          </div>
         </Lane>
       }
-      <Lane qualities={@reports.map(it => it.tuning_mean)} start={turning.start} tallest={@tallest}>
-        <b>"Mean"</b>
-      </Lane>
     </div>
+    for role in pad.roles {
+      <Lane qualities={@reports.map(it => it.mean(role))} start={turning.start} tallest={@tallest}>
+        <b>{means.name_of(role)}</b>
+      </Lane>
+    }
   </section>
 }
 

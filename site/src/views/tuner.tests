@@ -1,6 +1,7 @@
 import test_tabs { css, open_tab }
 
-import ../steps { open_csv }
+import ../rules/recipes
+import ../steps { open_csv, open_search, two_searches }
 
 const weight = ".term-2 .annotated > .pieces > .part > .pieces > .constant"
 
@@ -117,4 +118,73 @@ test "Go to best doesn't trade one result's score for another's" with test_tabs 
 
   tab.click("Go to best (2)")
   expect tab.texts(css(".mean, .set-aside .title")) == ["0.631", "b"]
+}
+
+test "Go to best judges by the tuning mean, and each mean has a chart" with test_tabs {
+  tab = open_tab("/")
+  tab.click(css(weight))
+  expect tab.is_visible("Go to best (0.7)") and tab.texts(css(".lane > b")) == ["Mean"]
+
+  tab.click("Hold out every third")
+  tab.click(css(weight))
+  expect tab.texts(css(".lane:has(.held-out) .name")) == ["renew passport", "python sort list"]
+  expect tab.texts(css(".tuner > .lane > :is(b, .now)"))
+    == ["Tuning mean", "0.648", "Held-out mean", "0.667"]
+
+  tab.click("Go to best (0.55)")
+  expect tab.texts(css(".tuner > .lane .now")) == tab.texts(css(".mean"))
+  expect tab.texts(css(".mean"))[0] == "0.676"
+}
+
+test "Go to best passes over a value that costs a held-out result its score" with test_tabs {
+  tab = open_tab("/")
+  open_csv(tab, two_searches)
+  tab.click("Close")
+  open_search(tab, "h")
+  tab.click("Hold out this search")
+  tab.type("Formula", "x * sqrt(2 - z) + y")
+  tab.click(css(".constant"))
+  tab.type("Value of the constant", "19")
+  expect tab.texts(css(".constant, .set-aside .title")) == ["0.95", "c"]
+  expect tab.texts(css(".mean"))[0] == "1.000"
+
+  tab.click("Go to best (1)")
+  expect tab.texts(css(".mean"))[0] == "0.815" and tab.count(css(".set-aside")) == 0
+}
+
+test "holding out or releasing a search, in any tab, ends a scrub as Keep does" with test_tabs {
+  set_time_limit(120s)
+  tab = open_tab("/")
+  holder = if each(false, true) { open_tab("/") } else { tab }
+  for (button, kept) in [("Hold out this search", "1.55"), ("Release all", "1.6")] {
+    tab.press_in(css(weight), "right")
+    holder.click(button)
+    tab.press("escape")
+    expect tab.count(css(".tuner")) == 0 and tab.texts(css(weight)) == [kept]
+  }
+
+  tab.click("Undo")
+  expect tab.texts(css(weight)) == ["1.55"]
+  tab.click("Undo")
+  expect tab.value("Formula") == recipes.starter and tab.is_disabled("Undo")
+}
+
+test "with 50 searches, both means' charts are in sight, and line up with the rest" with test_tabs {
+  tab = open_tab("/")
+  (width, height) = each((1280, 720), (390, 660))
+  tab.resize(width, height)
+  rows = List.filled_by(100, i => "q{i / 2},r{i},{i % 4},{i % 7}")
+  open_csv(tab, "search,title,grade,x\n{rows.join("\n")}")
+  tab.click("Close")
+  tab.click("Hold out every third")
+  tab.type("Formula", "1 * x")
+  tab.press_in(css(".constant"), "enter")
+
+  first = tab.bounding_box(css(".lane:first-child svg"))
+  charts = tab.bounding_boxes(css(".tuner > .lane svg"))
+  expect charts.size == 2
+  for chart in charts {
+    expect chart.y > 0.0 and chart.y + chart.height <= F64(height)
+    expect chart.x == first.x and chart.width == first.width
+  }
 }
