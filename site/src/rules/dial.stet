@@ -4,7 +4,6 @@ import ./formula { Formula }
 import ./number { Number, Value }
 import ./parser
 import ./quality { Report }
-import ./tokens { Span }
 
 pub const last_stop = 100
 pub type Stop = Int where 0 <= it <= last_stop
@@ -16,16 +15,24 @@ pub type Dial {
   pub readonly start: Stop,
   written: Value,
   spacing: Number,
-  text: Text,
-  span: Span,
+  formula: Formula,
+  spelling: Spelling? = none,
 }
+
+data Spelling { value: Value, text: Text }
 
 // Returns none if the part isn't a constant.
 pub fn for_part(formula: Formula, part: Size) -> Dial? {
   :constant(written) = formula.parts[part].step else return none
   spacing = reach(written).div(last_stop, :down)
   start = nearest_stop(F64(written) / F64(spacing))
-  Dial { part, start, written, spacing, text: formula.text, span: formula.parts[part].span }
+  Dial { part, start, written, spacing, formula }
+}
+
+// A constant that comes back to its value in an earlier formula gets its spelling back, as in 1.50.
+pub fn Dial.spelled_as_in(self, earlier: Formula) -> Dial {
+  text = earlier.quote(earlier.parts[@part].span)
+  Dial { ..self, spelling: Spelling { value: earlier.constant(@part), text } }
 }
 
 pub fn nearest_stop(position: F64) -> Stop { position.round().to_int_clamped(0, last_stop) }
@@ -49,19 +56,25 @@ pub fn Dial.value_at(self, stop: Stop) -> Number {
 }
 
 pub fn Dial.text_at(self, stop: Stop) -> Text {
-  if stop == @start { return @text }
-  "{@text[..@span.start]}{number.plain(@value_at(stop))}{@text[@span.end..]}"
+  if stop == @start { return @formula.text }
+  (value, span) = (@value_at(stop), @formula.parts[@part].span)
+  digits = if @spelling is some(it) and it.value == value { it.text } else { number.plain(value) }
+  "{@formula.text[..span.start]}{digits}{@formula.text[span.end..]}"
 }
 
-// A report for each stop. Each is made from the very text that scrubbing there would write.
+// This is read from the very text that scrubbing there would write.
+pub fn Dial.formula_at(self, stop: Stop, features: [Text]) -> Formula {
+  if stop == @start { return @formula }
+  parser.parse(@text_at(stop), features) catch _ {
+    panic("one number can always take the place of another")
+  }
+}
+
+// A report for each stop.
 pub fn Dial.sweep(self, data: Dataset) -> List<Report> {
   var reports = List<Report>()
   for stop in 0..=last_stop {
-    changed = parser.parse(@text_at(stop), data.features) catch _ {
-      panic("one number can always take the place of another")
-    }
-
-    reports.push(Report(changed, data.searches))
+    reports.push(Report(@formula_at(stop, data.features), data.searches))
   }
 
   reports

@@ -3,6 +3,7 @@ import ./dataset { Grade }
 import ./holdout
 import ./model
 import ./score { Breakdown }
+import ./tokens
 
 fn first_dial(text: Str) -> Dial {
   for_part(formula_of(text), 0) else panic("it begins with a number")
@@ -18,6 +19,11 @@ test "only the one constant is rewritten" {
   dial = first_dial("# é 1.50\n1.50*x + 1.50")
   expect dial.text_at(dial.start + 1) == "# é 1.50\n1.55*x + 1.50"
   expect dial.text_at(dial.start) == "# é 1.50\n1.50*x + 1.50"
+}
+
+test "a constant that comes back to an earlier value is spelled as it was then" {
+  dial = first_dial("2 * x").spelled_as_in(formula_of("1.50 * x"))
+  expect dial.text_at(30) == "1.50 * x" and dial.text_at(32) == "1.6 * x"
 }
 
 test "the stops rise, include the written value, and can all be read back" (value: Value) {

@@ -74,6 +74,16 @@ pub fn Formula.term_of(self, part: Size) -> Size {
   @terms.partition_point(term => term.part < part)
 }
 
+// The positions of the constants, in the order that they're written.
+pub fn Formula.constant_parts(self) -> List<Size> {
+  List<Size>.filled_by(@parts.size, part => part).filter(part => @parts[part].step is :constant(_))
+}
+
+pub fn Formula.constant(self, part: Size) -> Value {
+  :constant(value) = @parts[part].step else panic("the part has to be a constant")
+  value
+}
+
 // The text of a span on one line, without its comments.
 pub fn Formula.quote(self, span: Span) -> Text {
   code = @text[span.start..span.end].lines().map(line => line.cut('#').0).join(" ")

@@ -1,0 +1,60 @@
+// A run of Tune all, which presses Go to best for each ticked constant in turn, round after round.
+// It goes a constant at a time, so that the page can show its progress.
+import ./dataset { Dataset }
+import ./dial
+import ./formula { Formula }
+import ./quality { Report }
+
+pub const max_rounds = 5
+
+// `done` counts the constants that this round has set.
+pub data Progress { round: Int = 1, done: Size = 0, has_round_changed: Bool = false }
+
+pub type Run {
+  data: Dataset,
+  pub readonly ticked: List<Size>,  // The constants' parts, in written order.
+  pub readonly original: Formula,
+  pub readonly tuned: Formula,
+  pub readonly before: Report,
+  pub readonly after: Report,
+  pub readonly progress: Progress = Progress {},
+}
+
+pub fn Run.new(formula: Formula, ticked: [Size], data: Dataset) -> Run {
+  report = Report(formula, data.searches)
+  Run { data, ticked, original: formula, tuned: formula, before: report, after: report }
+}
+
+pub fn Run.is_finished(self) -> Bool { @progress.done == @ticked.size }
+
+// A run that's finished after a round that changed something has only run out of rounds.
+pub fn Run.may_gain_more(self) -> Bool { @is_finished() and @progress.has_round_changed }
+
+pub fn Run.after_next_constant(self) -> Run {
+  require not @is_finished()
+
+  taken = dial.for_part(@tuned, @ticked[@progress.done]) else panic("only a constant has a tick")
+  turning = taken.spelled_as_in(@original)
+  reports = turning.sweep(@data)
+  best = turning.best_stop(reports)
+  Run {
+    ..self,
+    tuned: turning.formula_at(best, @data.features),
+    after: reports[best],
+    progress: @progress.next(best != turning.start, @ticked.size),
+  }
+}
+
+fn Progress.next(self, is_changed: Bool, round_size: Size) -> Progress {
+  (done, has_round_changed) = (@done + 1, @has_round_changed or is_changed)
+  if done == round_size and has_round_changed and @round < max_rounds {
+    Progress { round: @round + 1 }
+  } else {
+    Progress { round: @round, done, has_round_changed }
+  }
+}
+
+// A constant that moved and then came back isn't one of these.
+pub fn Run.changed_parts(self) -> List<Size> {
+  @ticked.filter(part => @tuned.parts[part].step != @original.parts[part].step)
+}
