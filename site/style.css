@@ -28,6 +28,19 @@
 
 .desk { background: var(--desk); }
 
+/* A panel that stays at the foot of its column, for scrubbing or Tune all. */
+.dock {
+  position: sticky;
+  bottom: 0;
+  z-index: 1;
+  margin: auto -1rem -0.75rem;
+  padding: 0.5rem 1rem;
+  border-top: 1px solid var(--border);
+  background: var(--card);
+  box-shadow: 0 -6px 16px rgb(0 0 0 / 7%);
+  font-size: 0.8125rem;
+}
+
 .toolbar {
   display: flex;
   flex-wrap: wrap;

@@ -9,6 +9,7 @@ import ./views/ledger { Ledger }
 import ./views/searches { Searches }
 import ./views/toolbar { Toolbar }
 import ./views/top_bar { TopBar }
+import ./views/tune_all { TuneAll }
 import ./views/tuner { Tuner }
 
 const layout = [
@@ -67,7 +68,7 @@ view SideBySide() {
         if index == 0 {
           <div class="column"><Toolbar/><Editor/><Ledger/></div>
         } else {
-          <div class="column desk"><Searches/><Tuner/></div>
+          <div class="column desk"><Searches/><Tuner/><TuneAll/></div>
         }
       }
     </Panes>
@@ -75,5 +76,5 @@ view SideBySide() {
 }
 
 view OneColumn() {
-  <main><div class="column"><Toolbar/><Editor/><Searches/><Ledger/><Tuner/></div></main>
+  <main><div class="column"><Toolbar/><Editor/><Searches/><Ledger/><Tuner/><TuneAll/></div></main>
 }

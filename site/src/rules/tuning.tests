@@ -8,7 +8,6 @@ import ./number
 import ./parser
 import ./recipes
 import ./score { Breakdown }
-import ./tokens
 
 fn finished(formula: Formula, ticked: [Size], data: Dataset) -> Run {
   var run = Run(formula, ticked, data)

@@ -43,6 +43,12 @@ pub live can_return_to_baseline =
 // This goes up whenever the formula changes, except by scrubbing, or what's held out does.
 pub var revision = 0
 
+// These count only what really differs, so pinning, or an Undo with nothing to undo, leaves them
+// be. A rewrite is a change to the formula's text, other than by scrubbing or tuning in this tab. A
+// change is any at all to that text, the data or what's held out.
+pub var rewrite_count = 0
+pub var change_count = 0
+
 // `checkpoint` is the draft from before the typing or scrubbing that's under way.
 var history = undo.History<Draft>.new()
 var checkpoint = @editor
@@ -71,8 +77,17 @@ pub fn replace_text(text: Str) {
 }
 
 pub fn scrub_text(text: Str) {
+  @change_count += 1
   @editor.write(text, @data.features)
   save()
+}
+
+// Changes only the values of constants, as a step of its own.
+pub fn tune_text(text: Str) {
+  end_step()
+  @revision += 1
+  scrub_text(text)
+  end_step()
 }
 
 pub fn pin_baseline() {
@@ -120,15 +135,22 @@ pub fn end_step() {
 }
 
 fn return_to_checkpoint() {
-  @revision += 1
+  begin_revision(@checkpoint.text)
   @editor = draft.restore(@checkpoint.text, @checkpoint.formula.text, @data.features)
   save()
 }
 
 fn write(text: Str) {
-  @revision += 1
+  begin_revision(text)
   @editor.write(text, @data.features)
   save()
+}
+
+fn begin_revision(new_text: Str) {
+  @revision += 1
+  if new_text == @editor.text { return }
+  @rewrite_count += 1
+  @change_count += 1
 }
 
 fn save() { @saved.set(snapshot()) }
@@ -148,7 +170,8 @@ fn start_from(work: Saved) {
   if work.text == @editor.text { end_step() } else { @history.clear() }
 
   if work.own_csv != @own_csv { @data_revision += 1 }
-  @revision += 1
+  if work.own_csv != @own_csv or work.held_out != @held_out { @change_count += 1 }
+  begin_revision(work.text)
   @own_csv = work.own_csv
   @asked_to_hold_out = work.held_out
   @baseline_text = work.baseline

@@ -4,10 +4,12 @@ import widgets/menus
 import ../rules/recipes { Recipe }
 import ../state/pad
 import ./reference { Reference }
+import ./tune_all { TuneAllButton }
 
 pub view Toolbar() {
   <div class="toolbar">
     <h2 class="caption">"Formula"</h2>
+    <TuneAllButton/>
     <Reference/>
     <menus.Menu class="ghost small" disabled={pad.has_own_data}>
       view label() { "Examples" <Icon name={icons.chevron_down}/> }

@@ -1,15 +1,3 @@
-.tuner {
-  position: sticky;
-  bottom: 0;
-  z-index: 1;
-  margin: auto -1rem -0.75rem;
-  padding: 0.5rem 1rem;
-  border-top: 1px solid var(--border);
-  background: var(--card);
-  box-shadow: 0 -6px 16px rgb(0 0 0 / 7%);
-  font-size: 0.8125rem;
-}
-
 header { display: flex; flex-wrap: wrap; align-items: center; gap: 0.375rem; }
 hgroup { display: flex; flex: 1 1 17rem; align-items: baseline; gap: 0.5rem; min-width: 0; }
 h2 { flex: none; margin: 0; font: 700 1rem var(--font-mono); }

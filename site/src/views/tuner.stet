@@ -19,7 +19,7 @@ view Sweep(turning: Dial) {
   live best = turning.best_stop(@reports)
   live tallest = widest_change(@reports, turning.start)
 
-  <section class="tuner" aria-label="Scrubbing">
+  <section class="tuner dock" aria-label="Scrubbing">
     <header>
       <Heading turning={turning}/>
       <button class="small" on.click={scrub.move_to(F64(@best))}>
