@@ -2,13 +2,8 @@
 // Checks how the marks look on the built site, in light and dark. A page test can see a mark's
 // class, but not the styles that the browser gives it. `stet test --scripts` runs this.
 import assert from "node:assert/strict"
-import { spawn } from "node:child_process"
-import { once } from "node:events"
-import { existsSync } from "node:fs"
-import { mkdtemp, readFile, rm } from "node:fs/promises"
-import { createServer } from "node:http"
-import { tmpdir } from "node:os"
-import { delimiter, extname, join } from "node:path"
+
+import { withSite } from "./support/chromium.mjs"
 
 const unrated = "Rye or wheat for a sourdough starter?"
 
@@ -76,75 +71,10 @@ async function readLooks(formula, title) {
   return { values: all(".ledger .value").map(look), terms: all(".ledger li").map(look) }
 }
 
-function serveSite() {
-  const types = { ".html": "text/html", ".js": "text/javascript", ".css": "text/css" }
-  return createServer(async (request, response) => {
-    const { pathname } = new URL(request.url, "http://127.0.0.1")
-    const path = join(process.env.SITE, pathname === "/" ? "index.html" : pathname)
-    if (!existsSync(path)) return response.writeHead(404).end()
-    response.writeHead(200, { "content-type": types[extname(path)] ?? "text/plain" })
-    response.end(await readFile(path))
-  }).listen(0, "127.0.0.1")
-}
-
-function findChromium() {
-  const names = ["chromium", "chromium-browser", "google-chrome", "chrome-headless-shell"]
-  const onPath = process.env.PATH.split(delimiter).flatMap(dir => names.map(it => join(dir, it)))
-  const found = process.env.CHROME || process.env.CHROME_PATH || onPath.find(existsSync)
-  assert(found, "Chromium has to be on PATH, or named by CHROME_PATH")
-  return found
-}
-
-// Speaks the DevTools protocol over a pipe, where each message is JSON and then a zero byte.
-function connect(chromium) {
-  const waiting = new Map()
-  let unread = "", lastId = 0
-  chromium.stdio[4].setEncoding("utf8").on("data", chunk => {
-    const messages = (unread + chunk).split("\0")
-    unread = messages.pop()
-    for (const message of messages.map(it => JSON.parse(it))) waiting.get(message.id)?.(message)
-  })
-
-  return (method, params = {}, sessionId) => new Promise((resolve, reject) => {
-    waiting.set(++lastId, it => it.error ? reject(Error(it.error.message)) : resolve(it.result))
-    chromium.stdio[3].write(JSON.stringify({ id: lastId, method, params, sessionId }) + "\0")
-  })
-}
-
-const server = serveSite()
-await once(server, "listening")
-const profile = await mkdtemp(join(tmpdir(), "marks-"))
-
-// As in the page tests, Chromium keeps its own sandbox unless whoever runs this has turned it off.
-const flags = ["--headless", "--remote-debugging-pipe", `--user-data-dir=${profile}`]
-if (process.env.STET_NO_BROWSER_SANDBOX === "1") flags.push("--no-sandbox")
-const stdio = ["ignore", "ignore", "ignore", "pipe", "pipe"]
-const chromium = spawn(findChromium(), flags, { stdio, timeout: 120_000 })
-const exited = once(chromium, "exit")
-const send = connect(chromium)
-
-async function checkBothSchemes() {
-  const { targetId } = await send("Target.createTarget", { url: "about:blank" })
-  const { sessionId } = await send("Target.attachToTarget", { targetId, flatten: true })
-  await send("Page.navigate", { url: `http://127.0.0.1:${server.address().port}/` }, sessionId)
+await withSite(async ({ send, inPage }) => {
   for (const value of ["light", "dark"]) {
     const features = [{ name: "prefers-color-scheme", value }]
-    await send("Emulation.setEmulatedMedia", { features }, sessionId)
-    await checkMarks(async formula => {
-      const expression = `(${readLooks})(${JSON.stringify(formula)}, ${JSON.stringify(unrated)})`
-      const asked = { expression, awaitPromise: true, returnByValue: true }
-      const { result, exceptionDetails } = await send("Runtime.evaluate", asked, sessionId)
-      assert(!exceptionDetails, result.description)
-      return result.value
-    })
+    await send("Emulation.setEmulatedMedia", { features })
+    await checkMarks(formula => inPage(readLooks, formula, unrated))
   }
-}
-
-try {
-  await Promise.race([checkBothSchemes(), exited.then(() => assert.fail("Chromium stopped early"))])
-} finally {
-  server.close()
-  chromium.kill()
-  await exited
-  await rm(profile, { recursive: true, force: true, maxRetries: 10 })
-}
+})
