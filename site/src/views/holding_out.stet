@@ -25,8 +25,7 @@ pub view HoldingOut() {
       </button>
     </div>
     <p id="why-hold-out" class="muted">
-      "Tuning ignores a held-out search's grades, so their mean shows whether a gain holds on fresh "
-      "searches."
+      "Tuning ignores a held-out search's grades, so the held-out mean shows whether a gain holds on fresh searches."
       if @is_last { " This is the last tuning search, so it can't be held out." }
     </p>
   </div>

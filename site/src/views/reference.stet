@@ -73,6 +73,21 @@ pub view Reference() {
         <li>"A value that's struck out is in a branch that wasn't taken."</li>
         <li>"Tied results keep the order that they have in the data."</li>
       </ul>
+      <h3 class="caption">"Holding out"</h3>
+      <ul>
+        <li>
+          "Constants that are tuned on a few searches come to suit just those, so a gain on them may "
+          "not be real. To check it, hold some out before you tune."
+        </li>
+        <li>
+          "Go to best and Tune all judge by the tuning mean, and ignore a held-out search's grades. "
+          "They still never set aside one of its results."
+        </li>
+        <li>
+          "If the held-out mean rises too, the gain is likelier to hold on fresh searches. The more "
+          "choices you make by looking at it, the less of a check it is."
+        </li>
+      </ul>
     </dialog.Sheet>
   }
 }

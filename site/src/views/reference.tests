@@ -41,3 +41,10 @@ test "the reference explains ≈0, and says when a feature's range hides one" {
   expect tab.texts(css(".features dd")) == ["From 0 to 0. It's ≈0 for 2 results.", "From 0 to 0."]
   expect tab.count(css(".reference li"), showing: "isn't zero but rounds to 0") == 1
 }
+
+test "holding out is explained beside its buttons, and more fully in the reference" {
+  tab = open_tab("/")
+  expect tab.has_text(css("#why-hold-out"), "Tuning ignores a held-out search's grades")
+  tab.click("Reference")
+  expect tab.count(css(".reference li"), showing: "judge by the tuning mean") == 1
+}

@@ -67,6 +67,9 @@ view Mean(role: Role) {
         counted = Tally(pinned, pad.report, pad.data.searches, role)
         <Counts tally={counted}/>
         if counted.worst is some(index) { <Worst index={index}/> }
+      } else {
+        size = pad.data.searches.count(search => search.role == role)
+        <span class="muted">"over {size.with_noun("search", "searches")}"</span>
       }
     </p>
   </div>

@@ -23,7 +23,7 @@ test "quality and places are compared with the baseline" {
 
 test "each mean counts its searches against the baseline, and names the one that suffers most" {
   tab = open_tab("/")
-  expect tab.count(css(".counts")) == 0
+  expect tab.texts(css(".tally")) == ["over 6 searches"]
   tab.type("Formula", "body_match")
   expect tab.texts(css(".mean, .overall .change, .counts, .worst"))
     == ["0.877", "+0.223", "5 gain, 1 suffer, 0 same", "renew passport"]
@@ -39,6 +39,8 @@ test "each mean counts its searches against the baseline, and names the one that
 
   tab.click(css(".worst"))
   expect tab.texts(css("[role=tab][aria-selected=true]:focus .query")) == ["renew passport"]
+  tab.click("Pin as baseline")
+  expect tab.texts(css(".tally")) == ["over 4 searches", "over 2 searches"]
 }
 
 test "the counts coming and going don't move the rest of the page" {

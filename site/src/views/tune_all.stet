@@ -87,7 +87,7 @@ view Status() {
     <p>"Tick a constant to start."</p>
   } else if tune_all.stage is :ready {
     <p class="muted">
-      "Each ticked constant goes to its best value in turn, for up to {max_rounds} rounds."
+      "It tunes {tune_all.ticked.size.with_noun("constant", "constants")} in turn, for up to {max_rounds} rounds."
     </p>
   }
 }
