@@ -3,7 +3,7 @@ import ./dataset { Dataset }
 import ./formula { Formula }
 import ./number { Number, Value }
 import ./parser
-import ./quality { Report }
+import ./quality { Report, is_report_on }
 
 pub const last_stop = 100
 pub type Stop = Int where 0 <= it <= last_stop
@@ -72,6 +72,11 @@ pub fn Dial.formula_at(self, stop: Stop, features: [Text]) -> Formula {
 
 // A report for each stop.
 pub fn Dial.sweep(self, data: Dataset) -> List<Report> {
+  claim result.size == last_stop + 1 and every stop in 0..=last_stop {
+    @formula_at(stop, data.features) returns _
+      and is_report_on(result[stop], @formula_at(stop, data.features), data.searches)
+  }
+
   var reports = List<Report>()
   for stop in 0..=last_stop {
     reports.push(Report(@formula_at(stop, data.features), data.searches))
@@ -90,6 +95,14 @@ pub fn Dial.best_stop(self, reports: [Report]) -> Stop {
   claim every stop in 0..=last_stop {
     if reports[stop].keeps_scores_of(reports[@start]) {
       reports[stop].tuning_mean <= reports[result].tuning_mean
+    }
+  }
+
+  // Of equals it's the nearest, and of two that are as near, the lower. So there's just one answer.
+  claim every stop in 0..=last_stop {
+    if reports[stop].keeps_scores_of(reports[@start])
+        and reports[stop].tuning_mean == reports[result].tuning_mean {
+      ((result - @start).abs(), result) <= ((stop - @start).abs(), stop)
     }
   }
 

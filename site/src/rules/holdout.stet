@@ -3,7 +3,15 @@ import ./dataset { Dataset, Search }
 
 // Holds out the searches that are named, and releases the rest. If that would leave nothing to tune
 // on, none is held out.
-pub fn apply(take data: Dataset, queries: [Text]) -> Dataset {
+pub fn apply(data: Dataset, queries: [Text]) -> Dataset {
+  // There's always a search left to tune on.
+  claim data.searches.is_empty() or any search in result.searches { search.role == :tuning }
+  claim result.searches.size == data.searches.size and every i, search in result.searches {
+    (search.role == :held_out)
+      == (queries.has(data.searches[i].query)
+        and not data.searches.all(it => queries.has(it.query)))
+  }
+
   var split = data
   leaves_one = split.searches.any(search => not queries.has(search.query))
   for edit search in split.searches {

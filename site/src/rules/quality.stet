@@ -56,6 +56,13 @@ pub fn Report.new(formula: Formula, searches: [Search]) -> Report {
     lists_the_unscored(result.set_aside[i], formula, searches[i])
   }
 
+  claim result.searches.size == searches.size and every i in 0..searches.size {
+    result.searches[i] == of_search(searches[i], Ranking(formula, searches[i].results).order)
+  }
+
+  claim is_mean(result.tuning_mean, result.searches, searches, :tuning)
+  claim is_mean(result.held_out_mean, result.searches, searches, :held_out)
+
   var qualities = List<Quality>(), set_aside = List<List<Size>>()
   for search in searches {
     ranked = Ranking(formula, search.results)
@@ -71,7 +78,14 @@ pub fn Report.new(formula: Formula, searches: [Search]) -> Report {
   }
 }
 
+pub spec fn is_report_on(report: Report, formula: Formula, searches: [Search]) -> Bool {
+  Report(formula, searches) returns _ and report == Report(formula, searches)
+}
+
 fn mean_of(qualities: [Quality], searches: [Search], role: Role) -> Quality {
+  proved require qualities.size == searches.size
+  claim is_mean(result, qualities, searches, role)
+
   var total: Quality = 0, count = 0
   for i, search in searches {
     if search.role != role { continue }
@@ -80,6 +94,17 @@ fn mean_of(qualities: [Quality], searches: [Search], role: Role) -> Quality {
   }
 
   total.div(max(count, 1), :half_up)
+}
+
+// It's the mean of just those searches that have the role.
+pub spec fn is_mean(mean: Quality, qualities: [Quality], searches: [Search], role: Role) -> Bool {
+  require qualities.size == searches.size
+
+  total = range_list(0, searches.size)
+    .sum(i => if searches[i].role == role { qualities[i].units } else { 0 })
+  count = max(searches.count(search => search.role == role), 1)
+  2 * (mean.units * count - total).abs() <= count
+    and (2 * (mean.units * count - total).abs() < count or (mean.units * count).abs() > total.abs())
 }
 
 pub fn Report.mean(self, role: Role) -> Quality {

@@ -3,7 +3,9 @@
 import ./dataset { Dataset }
 import ./dial
 import ./formula { Formula }
-import ./quality { Report }
+import ./no_peeking { go_to_best_ignores_held_out_grades, is_regraded }
+import ./quality { Report, is_report_on }
+import ./score { Breakdown }
 
 pub const max_rounds = 5
 
@@ -18,6 +20,23 @@ pub type Run {
   pub readonly before: Report,
   pub readonly after: Report,
   pub readonly progress: Progress = Progress {},
+}
+  // The figures that it shows are those of its two formulas.
+  claim is_report_on(@before, @original, @data.searches)
+  claim is_report_on(@after, @tuned, @data.searches)
+  // It never lowers the tuning mean, and never costs a result its score in any search.
+  claim @after.tuning_mean >= @before.tuning_mean
+  claim @after.set_aside.size == @before.set_aside.size and @after.keeps_scores_of(@before)
+  claim 1 <= @progress.round <= max_rounds and @progress.done <= @ticked.size
+
+// This says so of the results themselves, and not of the reports.
+pub proof fn no_score_is_lost(run: Run, search: Size, row: Size) {
+  require search < run.data.searches.size, row < run.data.searches[search].results.size
+
+  spec features = run.data.searches[search].results[row].features
+  claim if Breakdown(run.original, features).score() is not none {
+    Breakdown(run.tuned, features).score() is not none
+  }
 }
 
 pub fn Run.new(formula: Formula, ticked: [Size], data: Dataset) -> Run {
@@ -57,4 +76,24 @@ fn Progress.next(self, is_changed: Bool, round_size: Size) -> Progress {
 // A constant that moved and then came back isn't one of these.
 pub fn Run.changed_parts(self) -> List<Size> {
   @ticked.filter(part => @tuned.parts[part].step != @original.parts[part].step)
+}
+
+// Two runs whose data differ only in held-out grades take the same step, and so end the same.
+pub proof fn tune_all_ignores_held_out_grades(a: Run, b: Run) {
+  require are_in_step(a, b), not a.is_finished()
+  claim if a.after_next_constant() returns one and b.after_next_constant() returns other {
+    are_in_step(one, other)
+  }
+
+  if dial.for_part(a.tuned, a.ticked[a.progress.done]) is some(taken) {
+    go_to_best_ignores_held_out_grades(taken.spelled_as_in(a.original), a.data, b.data)
+  }
+}
+
+spec fn are_in_step(a: Run, b: Run) -> Bool {
+  is_regraded(a.data, b.data)
+    and a.ticked == b.ticked
+    and a.progress == b.progress
+    and a.original == b.original
+    and a.tuned == b.tuned
 }
