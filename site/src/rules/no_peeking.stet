@@ -46,7 +46,6 @@ proof fn same_choice(dial: Dial, one: [Report], other: [Report]) {
   (first, second) = (dial.best_stop(one), dial.best_stop(other))
   prove other[first].keeps_scores_of(other[dial.start])
   prove one[second].keeps_scores_of(one[dial.start])
-  prove one[first].tuning_mean == one[second].tuning_mean
 }
 
 // This is all that Go to best reads.

@@ -96,15 +96,15 @@ fn mean_of(qualities: [Quality], searches: [Search], role: Role) -> Quality {
   total.div(max(count, 1), :half_up)
 }
 
-// It's the mean of just those searches that have the role.
+// It's the mean of just those searches that have the role, with a half rounded away from zero.
 pub spec fn is_mean(mean: Quality, qualities: [Quality], searches: [Search], role: Role) -> Bool {
   require qualities.size == searches.size
 
   total = range_list(0, searches.size)
     .sum(i => if searches[i].role == role { qualities[i].units } else { 0 })
   count = max(searches.count(search => search.role == role), 1)
-  2 * (mean.units * count - total).abs() <= count
-    and (2 * (mean.units * count - total).abs() < count or (mean.units * count).abs() > total.abs())
+  twice_the_error = 2 * (mean.units * count - total).abs()
+  twice_the_error < count or (twice_the_error == count and (mean.units * count).abs() > total.abs())
 }
 
 pub fn Report.mean(self, role: Role) -> Quality {
