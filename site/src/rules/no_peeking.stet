@@ -3,7 +3,7 @@
 import ./dataset { Dataset }
 import ./dial { Dial, last_stop }
 import ./formula { Formula }
-import ./quality { Report }
+import ./quality { Report, total_of }
 
 // A held-out search's results have the same features in both, and may have any grades.
 pub spec fn is_regraded(a: Dataset, b: Dataset) -> Bool {
@@ -70,6 +70,8 @@ proof fn reports_agree(formula: Formula, a: Dataset, b: Dataset) {
     }
 
     prove a.searches.count(it => it.role == :tuning) == b.searches.count(it => it.role == :tuning)
+    prove total_of(one.searches, a.searches, :tuning)
+      == total_of(other.searches, b.searches, :tuning)
     prove one.tuning_mean == other.tuning_mean
   }
 }

@@ -100,11 +100,17 @@ fn mean_of(qualities: [Quality], searches: [Search], role: Role) -> Quality {
 pub spec fn is_mean(mean: Quality, qualities: [Quality], searches: [Search], role: Role) -> Bool {
   require qualities.size == searches.size
 
-  total = range_list(0, searches.size)
-    .sum(i => if searches[i].role == role { qualities[i].units } else { 0 })
+  total = total_of(qualities, searches, role)
   count = max(searches.count(search => search.role == role), 1)
   twice_the_error = 2 * (mean.units * count - total).abs()
   twice_the_error < count or (twice_the_error == count and (mean.units * count).abs() > total.abs())
+}
+
+pub spec fn total_of(qualities: [Quality], searches: [Search], role: Role) -> Int {
+  require qualities.size == searches.size
+
+  range_list(0, searches.size)
+    .sum(i => if searches[i].role == role { qualities[i].units } else { 0 })
 }
 
 pub fn Report.mean(self, role: Role) -> Quality {
