@@ -25,6 +25,15 @@ h2 { margin: 0.875rem 0 0.375rem; }
   background: var(--card);
 }
 
+/* A row that's out of sight isn't laid out. So rows can't share columns, and line up only because
+   every score is given the same width. */
+.long .result {
+  grid-template-columns: inherit;
+  content-visibility: auto;
+  contain-intrinsic-height: auto 2.25rem;
+  overflow-clip-margin: 5px;
+}
+
 @media (prefers-reduced-motion: no-preference) {
   .sliding { transition: translate 280ms ease-out; }
 }
@@ -36,7 +45,7 @@ h2 { margin: 0.875rem 0 0.375rem; }
 .move { font-size: 0.625rem; white-space: nowrap; }
 .summary { display: grid; grid-template-columns: minmax(0, 1fr); gap: 0.25rem; }
 .outcome { display: grid; justify-items: end; line-height: 1.2; }
-.score { font: 600 0.875rem var(--font-mono); }
+.score { font: 600 0.875rem var(--font-mono); text-align: end; }
 .tie { color: var(--muted-foreground); }
 
 .heading { display: flex; align-items: center; gap: 0.375rem; }

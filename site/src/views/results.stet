@@ -7,15 +7,23 @@ import ../state/pad
 import ./bars { Bar, Scale }
 import ../rules/number
 
+// Laying out more rows than this, at each change of order, begins to stall the page.
+const long_list = 100
+
 pub view Results() {
   live scale = Scale(focus.ranked.breakdowns.filter_map(it => it.score()?.shares))
+  live score_size = focus.ranked.order.map(entry => "{entry.total}".size).max() else 0
 
   if focus.ranked.order.is_empty() {
     <p class="empty">"This formula can't score any of these results."</p>
   }
-  <ol class="results" aria-label="Results for {focus.search.query}">
+  <ol
+    class="results"
+    class.long={focus.ranked.order.size > long_list}
+    aria-label="Results for {focus.search.query}"
+  >
     for place, entry in focus.ranked.order key entry.row {
-      <Ranked place={place} entry={entry} scale={@scale}/>
+      <Ranked place={place} entry={entry} scale={@scale} score_size={@score_size}/>
     }
   </ol>
   if not focus.ranked.set_aside.is_empty() {
@@ -26,7 +34,7 @@ pub view Results() {
   }
 }
 
-view Ranked(place: Size, entry: Entry, scale: Scale) {
+view Ranked(place: Size, entry: Entry, scale: Scale, score_size: Size) {
   // A row that moves is first drawn where it was, and then slides to its new place.
   var resting_place = place
   task slide {
@@ -61,7 +69,7 @@ view Ranked(place: Size, entry: Entry, scale: Scale) {
     </div>
     <GradeMark grade={found.grade}/>
     <div class="outcome">
-      <b class="score">"{entry.total}"</b>
+      <b class="score" style.width="{score_size}ch">"{entry.total}"</b>
       if focus.ranked.is_tied(entry) {
         <small class="tie" data-tip="Tied results keep the order that they have in the data.">
           "tied"

@@ -118,3 +118,14 @@ test "while there's a mistake, the breakdown is dimmed and no fallback is offere
   tab.type("Formula", "age_days + (")
   expect tab.count(css(".offer")) == 0 and tab.count(css(".ledger.stale")) == 1
 }
+
+test "a long list, whose rows are laid out one by one, still draws every bar to the same width" {
+  set_time_limit(120s)
+  tab = open_tab("/")
+  rows = List.filled_by(long_list + 1, i => "q,r{i},0,{if i == 0 { 1_000_000 } else { i }}")
+  open_csv(tab, "search,title,grade,x\n{rows.join("\n")}")
+  tab.click("Close")
+  tab.type("Formula", "x")
+  expect tab.bounding_box(css(".long > :nth-child(1) .bar")).width
+    == tab.bounding_box(css(".long > :nth-child(2) .bar")).width
+}
