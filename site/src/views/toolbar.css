@@ -3,5 +3,5 @@
 /* Without these icons, the buttons fit one line on a phone. */
 @container (max-width: 27rem) {
   .toolbar > :global(button:not(.icon, [aria-haspopup]) > svg) { display: none; }
-  .toolbar > :global(button:not(.icon)) { padding-inline: 0.375rem; }
+  .toolbar > :global(button:not(.icon)) { padding-inline: 0.1875rem; }
 }

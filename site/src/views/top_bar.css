@@ -15,6 +15,7 @@ h1 :global(svg) { color: var(--primary-text); }
 
 /* A mean always takes the same room, so that its counts can't move a constant during a drag. */
 .summary { width: min(21.5rem, 100%); }
+.summary.alone { width: min(25rem, 100%); }
 
 .tally {
   display: flex;

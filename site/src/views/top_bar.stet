@@ -39,7 +39,7 @@ pub view TopBar() {
 view Mean(role: Role) {
   live pinned: Report? = if pad.is_at_baseline { none } else { pad.baseline_report }
 
-  <div class="summary">
+  <div class="summary" class.alone={pad.held_out.is_empty()}>
     <p class="overall" tabindex="0" data-tip={quality_tip}>
       <span class="muted">
         if pad.held_out.is_empty() {
