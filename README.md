@@ -5,7 +5,7 @@ Type a scoring formula on the left, and the results of six made-up searches reor
 It's a web page with no server, written in Stet. Stet's pages are experimental, and this one has only been tried in Chromium. It needs Node 22.15 or later to build, and Chromium for its tests.
 
     stet run --watch     # serves the page, and prints its address
-    stet test --scripts  # runs the tests, and the script that checks the marks' styles
+    stet test --scripts  # runs the tests, and the scripts that check the built site
     stet prove           # proves the claims
     stet release         # writes the site to site/dist
 
@@ -32,15 +32,23 @@ The formula, the baseline, what's held out and your file are kept in the browser
 - Only tested: on generated files, quality is compared with a model, and with the same file shuffled (`quality.tests`).
 
 **Go to best never lowers the tuning mean, and never costs a result its score.** Both are measured from when you took hold of the constant, and not from where you've scrubbed it since. It passes over any value that sets aside a result, in any search, even a held-out one, that had a score then. Of the rest it takes the highest tuning mean, and then the nearest value. You can still scrub to any value by hand.
-- Proved: its choice has a mean that's no lower and loses no score, and no other value that loses none has a higher mean (`dial.stet`). A value counts as losing none just when every result that had a score still has one (`quality.stet`).
-- Only tested: that each value is judged by the formula that scrubbing there writes, and that the nearest of equals is chosen.
+- Proved: its choice has a tuning mean that's no lower and loses no score. No other value that loses none has a higher one, and of equals it's the fewest steps away, and then the lower (`dial.stet`). A value counts as losing none just when every result that had a score still has one (`quality.stet`).
+- Only tested: that each value is judged by the formula that scrubbing there writes.
 - Checked at run time: that there's a report for each value, and that all cover the same number of searches.
 
 **No held-out grade affects a value that Go to best or Tune all offers.**
+- Proved: on two sets of data that differ only in held-out grades, Go to best makes the same choice, and each step of Tune all gives the same formula and goes on or stops alike (`no_peeking.stet`, `tuning.stet`).
+- Proved: just the named searches are held out, or none if that would be all, so there's always one to tune on (`holdout.stet`).
+- Proved: each mean is that of its own searches' figures (`quality.stet`). The counts are of those searches too, and the one that's named suffers most, and is the earliest of equals (`tally.stet`).
+- Only tested: which names the buttons and a change of data pass on, saving and sharing them, and the marks.
 
 **Tune all never lowers the tuning mean, and never costs a result its score in any search.**
+- Proved: both hold after every step of a run, measured from the formula that it began with, and there are at most five rounds (`tuning.stet`).
+- Only tested: that it gains anything, and ends where pressing Go to best by hand would. `site/test/responsive.mjs` checks that with 500 results and the starting formula, the built page never stalls for a second.
 
-**Applying a proposal changes only ticked constants, and gives exactly the figures that it showed.** The comments, the spacing and the baseline stay as they were.
+**Applying a proposal changes only ticked constants, and gives exactly the figures that it showed.** The comments, the spacing and the baseline stay as they were. A constant that moves and comes back keeps its spelling, such as 1.50.
+- Proved: a proposal's figures are those of the formula before and the formula that's proposed, on the data that the run began with (`tuning.stet`).
+- Only tested: that its text differs just in the ticked constants that it lists, that applying the text gives those figures, and that a change in any tab discards it.
 
 **A missing feature is never silently zero.** A formula can say what to do without one, by `rating ?? 3` or `has(rating)`.
 - Proved: a score would be the same whatever a missing feature turned out to be, unless the formula has that feature in a `has` or on the left of a `??` (`no_guessing.stet`). So `a ?? b` never guesses at b.
@@ -74,7 +82,9 @@ Apart from the one about panics, the proofs are about calls that return, and non
 - A grade's gain is 2^grade − 1. A search with no relevant result has a quality of 0.
 - A result below fifth place is drawn gray, unless it ties with the fifth.
 - Opening other data keeps the held-out searches whose names it has, and forgets the others. If that would be all of its searches, none is kept.
-- Ticks last through tuning and scrubbing, and any other change to the formula resets them.
+- Ticks last through this tab's tuning and scrubbing, and any other change to the formula's text resets them. That includes Undo, and scrubbing or tuning in another tab. They aren't saved, and are locked during a run.
+- Tune all gives up its place to the charts while you hold a constant, and closing it stops a run or discards its proposal. Pinning a baseline does neither.
+- Tune all runs in a worker. With 500 results, the starting formula takes about 15 seconds, and the largest formula over a second for each constant in each round.
 - A failure in a branch that isn't taken does no harm. `??` stands in for a missing feature, and never for bad arithmetic. If an operator meets both, as in `(rating + 1/0) ?? 3`, the bad arithmetic counts, and the result is set aside.
 - A `^` can't follow a stand-in that begins with a minus. In place of `x ?? -1 ^ 2`, write `(x ?? -1) ^ 2` or `x ?? -(1 ^ 2)`. A saved formula like that opens as it was written, with the mistake shown. If it's the baseline, no changes are shown, and Back to baseline brings it into the editor to be mended.
 - The minus of a stand-in covers any `??` after it, so `x ?? -y ?? 3` is `x ?? -(y ?? 3)`.
@@ -89,6 +99,7 @@ In site/src, rules/ has the language, the scoring and all the claims, with no va
 
 It uses Stet's look, panes, code field, data table, undo, uploads, icons, tabs, menus, dialogs, tooltips and shortcuts. It leaves out these parts:
 - data_table, for the ranked results and the breakdown. Only the formula may order those, and the results slide as they move. It does draw the Data table, where it can't sort by a feature, since those columns are only known once a file is read.
+- data_table and dialog, for Tune all. Its ticks and its proposal are short lists in written order, with nothing to sort or filter, and the rest of the page stays in use during a run.
 - tree_view, since values belong above the formula as it's written, and not in an outline.
 - combobox, since completion would compete with the code field for Enter and Tab. Buttons add features instead.
 - diff_view, since a formula is a few lines long, and what's compared with the baseline is its effect.
