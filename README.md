@@ -16,7 +16,7 @@ It's a web page with no server, written in Stet. Stet's pages are experimental, 
 - **Press Compare on another** to see which terms put one above the other, and which one feature would help the lower one most.
 - **Drag a boxed number,** or use the arrow keys on it. With Alt, Ctrl or Meta, they leave it alone. A chart for each search shows where it gains and where it suffers. Escape puts the number back. The range runs from zero to over twice the number, so keep it and take hold again to go further.
 - **Hold out searches** to check a gain on searches that tuning never saw. The rest are tuning searches, and the last of those can't be held out. Each kind then has its own mean, and its own chart while you scrub. Holding out or releasing a search ends a scrub, as Keep does.
-- **Tune all** sets each ticked constant, in written order, to what Go to best would offer. It repeats that until a round changes nothing, or five have run, and ends in a proposal to apply or discard. Any change to the formula, the data or what's held out ends a run and discards its proposal.
+- **Tune all** sets each ticked constant, in written order, to what Go to best would offer. It repeats that until a round changes nothing, or five have run, and ends in a proposal to apply or discard, whose values are rounded to two significant digits where that does no harm. Any change to the formula, the data or what's held out ends a run and discards its proposal.
 - **Pin a baseline** to measure later changes in quality and in place against it. Each mean counts its searches that gain, suffer and stay the same, and names the one that suffers most. While the data lacks one of its features, it stays pinned, and no changes are shown.
 - **Open your own searches** from a CSV file, under Data.
 
@@ -46,7 +46,11 @@ The formula, the baseline, what's held out and your file are kept in the browser
 - Proved: both hold after every step of a run, measured from the formula that it began with, and there are at most five rounds (`tuning.stet`).
 - Only tested: that it gains anything, and ends where pressing Go to best by hand would. `site/test/responsive.mjs` checks that with 500 results and the starting formula, the built page never stalls for a second.
 
-**Applying a proposal changes only ticked constants, and gives exactly the figures that it showed.** The comments, the spacing and the baseline stay as they were. A constant that moves and comes back keeps its spelling, such as 1.50.
+**Proposals are rounded, and rounding touches only constants that the run changed.** After the rounds, each of those that has over two significant digits goes, in written order, to the round value just below or just above it, such as 130 or 140 for 134. It takes the one with the higher tuning mean, with the earlier roundings in place, then the nearer, and then the lower. That can give up some of the rounds' gain, or all of it.
+
+The rule above comes first. If the rounded formula would have a lower tuning mean than the one that the run began with, or lose one of its scores, the rounding is done again, passing over each value that would. A constant with neither value left stays as the rounds left it.
+
+**Applying a proposal changes only ticked constants, and gives exactly the figures that it showed.** The comments, the spacing and the baseline stay as they were. A constant that moves and comes back, or rounds back, isn't listed, and keeps its spelling, such as 1.50.
 - Proved: a proposal's figures are those of the formula before and the formula that's proposed, on the data that the run began with (`tuning.stet`).
 - Only tested: that its text differs just in the ticked constants that it lists, that applying the text gives those figures, and that a change in any tab discards it.
 
@@ -81,9 +85,11 @@ Apart from the one about panics, the proofs are about calls that return, and non
 - A result that's set aside still counts in the best possible order, so losing a good one costs quality. Losing a bad one can raise it, so the page shows how many are set aside, and Go to best never does it.
 - A grade's gain is 2^grade − 1. A search with no relevant result has a quality of 0.
 - A result below fifth place is drawn gray, unless it ties with the fifth.
+- While you scrub, the searches' charts share one scale, and the means' charts another, so a mean's height can't be compared with a search's. The largest change at any value but zero fills each scale, which is at least 0.05 for the searches and 0.01 for the means.
 - Opening other data keeps the held-out searches whose names it has, and forgets the others. If that would be all of its searches, none is kept.
 - Ticks last through this tab's tuning and scrubbing, and any other change to the formula's text resets them. That includes Undo, and scrubbing or tuning in another tab. They aren't saved, and are locked during a run.
 - Tune all gives up its place to the charts while you hold a constant, and closing it stops a run or discards its proposal. Pinning a baseline does neither.
+- Whether tuning again may gain more depends only on the fifth round, and not on rounding. If every constant rounds back, it just says that there's nothing to change.
 - Tune all runs in a worker. With 500 results, the starting formula takes about 15 seconds, and the largest formula over a second for each constant in each round.
 - A failure in a branch that isn't taken does no harm. `??` stands in for a missing feature, and never for bad arithmetic. If an operator meets both, as in `(rating + 1/0) ?? 3`, the bad arithmetic counts, and the result is set aside.
 - A `^` can't follow a stand-in that begins with a minus. In place of `x ?? -1 ^ 2`, write `(x ?? -1) ^ 2` or `x ?? -(1 ^ 2)`. A saved formula like that opens as it was written, with the mistake shown. If it's the baseline, no changes are shown, and Back to baseline brings it into the editor to be mended.
