@@ -1,7 +1,7 @@
 // Shows which searches gain or suffer at each value of the constant that's being scrubbed.
 import ../rules/dial { Dial, last_stop }
 import ../rules/number
-import ../rules/quality { Quality, Report }
+import ../rules/quality { Quality }
 import ../state/focus
 import ../state/pad
 import ../state/scrub
@@ -17,7 +17,12 @@ pub view Tuner() {
 view Sweep(turning: Dial) {
   live reports = turning.sweep(pad.data)
   live best = turning.best_stop(@reports)
-  live tallest = widest_change(@reports, turning.start)
+  live search_scale = widest_change(@reports.map(it => it.searches), turning.start, least: 0.05)
+  live mean_scale = widest_change(
+    @reports.map(it => pad.roles.map(role => it.mean(role))),
+    turning.start,
+    least: 0.01,
+  )
 
   <section class="tuner dock" aria-label="Scrubbing">
     <header>
@@ -34,7 +39,7 @@ view Sweep(turning: Dial) {
         <Lane
           qualities={@reports.map(it => it.searches[i])}
           start={turning.start}
-          tallest={@tallest}
+          tallest={@search_scale}
         >
           <div class="label">
             <button
@@ -50,7 +55,11 @@ view Sweep(turning: Dial) {
       }
     </div>
     for role in pad.roles {
-      <Lane qualities={@reports.map(it => it.mean(role))} start={turning.start} tallest={@tallest}>
+      <Lane
+        qualities={@reports.map(it => it.mean(role))}
+        start={turning.start}
+        tallest={@mean_scale}
+      >
         <b>{means.name_of(role)}</b>
       </Lane>
     }
@@ -120,14 +129,12 @@ view Lane(qualities: List<Quality>, start: Size, tallest: Quality, children: vie
   </div>
 }
 
-// The lanes share this scale. It leaves out zero, where a half-life or a divisor sets every result
-// aside, and would flatten all the rest.
-fn widest_change(reports: [Report], start: Size) -> Quality {
-  var widest: Quality = 0.05
-  for report in reports[1..] {
-    for i, found in report.searches {
-      widest = max(widest, (found - reports[start].searches[i]).abs())
-    }
+// The scale that some lanes share, from their figures at each stop. It leaves out zero, where a
+// half-life or a divisor sets every result aside, and would flatten all the rest.
+fn widest_change(stops: [List<Quality>], start: Size, least: Quality) -> Quality {
+  var widest = least
+  for figures in stops[1..] {
+    for i, found in figures { widest = max(widest, (found - stops[start][i]).abs()) }
   }
 
   widest

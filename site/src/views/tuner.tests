@@ -1,4 +1,4 @@
-import test_tabs { css, open_tab }
+import test_tabs { BrowserTab, css, open_tab }
 
 import ../rules/recipes
 import ../steps { open_csv, open_search, two_searches }
@@ -35,6 +35,59 @@ test "each chart is drawn from its own search, to one scale" with test_tabs {
   expect tab.attribute(css(".lane:nth-child(2) polygon.loss"), "points")
       ?.starts_with("-0.5,0 -0.5,54 ")
     == true
+}
+
+// How far a chart goes above its axis at a stop, or below it, where 100 is its edge.
+fn height(tab: BrowserTab, lane: Str, stop: Int) -> Int {
+  ["gain", "loss"].sum(shape => {
+    points = tab.attribute(css("{lane} polygon.{shape}"), "points") else panic("it's a chart")
+    y = points.words().list()[1 + 2 * stop].cut(',').1?.to_int() else panic("it's a point")
+    -y
+  })
+}
+
+const first_mean = ".lanes + .lane"
+const second_mean = ".lanes + .lane + .lane"
+
+test "the means share a scale of their own, which leaves out zero" with test_tabs {
+  tab = open_tab("/")
+  tab.click("Hold out every third")
+  tab.type("Formula", "body_match + 0.5 * title_match")
+  tab.click(css(".constant"))
+  tab.type("Value of the constant", "1")
+  expect tab.texts(css(".tuner h2")) == ["0.5 → 0.02"]
+  expect tab.texts(css(".tuner > .lane .change")) == ["+0.214", "+0.111"]
+  expect (height(tab, first_mean, 1), height(tab, second_mean, 1)) == (100, 51)
+
+  // At zero they change by +0.242, which is cut off, and +0.154.
+  expect (height(tab, first_mean, 0), height(tab, second_mean, 0)) == (100, 71)
+
+  expect tab.texts(css(".lanes .change"))[1..4] == ["+0.508", "+0.082", "+0.219"]
+  expect [2, 3, 4].map(n => height(tab, ".lanes > :nth-child({n})", 1)) == [100, 16, 43]
+}
+
+test "a fall in the held-out mean can be what fills the means' scale" with test_tabs {
+  tab = open_tab("/")
+  open_csv(tab, "{two_searches}\nr,e,3,0,0,0")
+  tab.click("Close")
+  open_search(tab, "h")
+  tab.click("Hold out this search")
+  tab.type("Formula", "2 * x + y")
+  tab.click(css(".constant"))
+  tab.type("Value of the constant", "1")
+  expect tab.texts(css(".tuner > .lane .change")) == ["+0.184", "−0.369"]
+  expect (height(tab, first_mean, 1), height(tab, second_mean, 1)) == (49, -100)
+}
+
+test "the means' scale is never under 0.01" with test_tabs {
+  tab = open_tab("/")
+  steady = List.filled_by(49, i => "q{i},c,3,0,0")
+  open_csv(tab, "search,title,grade,x,y\np,a,3,0,1\np,b,0,1,0\n{steady.join("\n")}")
+  tab.click("Close")
+  tab.type("Formula", "2 * x + y")
+  tab.press_in(css(".constant"), "enter")
+  tab.type("Value of the constant", "1")
+  expect tab.texts(css(".tuner > .lane .change")) == ["+0.007"] and height(tab, first_mean, 1) == 70
 }
 
 test "a chart can be clicked, and the constant put back" with test_tabs {
