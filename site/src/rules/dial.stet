@@ -56,16 +56,23 @@ pub fn Dial.value_at(self, stop: Stop) -> Number {
 }
 
 pub fn Dial.text_at(self, stop: Stop) -> Text {
-  if stop == @start { return @formula.text }
-  (value, span) = (@value_at(stop), @formula.parts[@part].span)
+  if stop == @start { @formula.text } else { @text_with(@value_at(stop)) }
+}
+
+fn Dial.text_with(self, value: Number) -> Text {
+  span = @formula.parts[@part].span
   digits = if @spelling is some(it) and it.value == value { it.text } else { number.plain(value) }
   "{@formula.text[..span.start]}{digits}{@formula.text[span.end..]}"
 }
 
 // This is read from the very text that scrubbing there would write.
 pub fn Dial.formula_at(self, stop: Stop, features: [Text]) -> Formula {
-  if stop == @start { return @formula }
-  parser.parse(@text_at(stop), features) catch _ {
+  if stop == @start { @formula } else { @formula_with(@value_at(stop), features) }
+}
+
+// The value needn't be at a stop.
+pub fn Dial.formula_with(self, value: Number, features: [Text]) -> Formula {
+  parser.parse(@text_with(value), features) catch _ {
     panic("one number can always take the place of another")
   }
 }

@@ -1,10 +1,12 @@
-// A run of Tune all, which presses Go to best for each ticked constant in turn, round after round.
-// It goes a constant at a time, so that the page can show its progress.
+// A run of Tune all, which presses Go to best for each ticked constant in turn, round after round,
+// and then rounds those that it changed. It goes a constant at a time, so that the page can show
+// its progress.
 import ./dataset { Dataset }
-import ./dial
+import ./dial { Dial }
 import ./formula { Formula }
 import ./no_peeking { go_to_best_ignores_held_out_grades, is_regraded }
 import ./quality { Report, is_report_on }
+import ./round_values
 import ./score { Breakdown }
 
 pub const max_rounds = 5
@@ -52,8 +54,19 @@ pub fn Run.may_gain_more(self) -> Bool { @is_finished() and @progress.has_round_
 pub fn Run.after_next_constant(self) -> Run {
   require not @is_finished()
 
-  taken = dial.for_part(@tuned, @ticked[@progress.done]) else panic("only a constant has a tick")
-  turning = taken.spelled_as_in(@original)
+  next = @after_go_to_best()
+  if next.is_finished() { next.rounded() } else { next }
+}
+
+fn Run.take_hold(self, formula: Formula, part: Size) -> Dial {
+  taken = dial.for_part(formula, part) else panic("only a constant has a tick")
+  taken.spelled_as_in(@original)
+}
+
+fn Run.after_go_to_best(self) -> Run {
+  require not @is_finished()
+
+  turning = @take_hold(@tuned, @ticked[@progress.done])
   reports = turning.sweep(@data)
   best = turning.best_stop(reports)
   Run {
@@ -76,6 +89,46 @@ fn Progress.next(self, is_changed: Bool, round_size: Size) -> Progress {
 // A constant that moved and then came back isn't one of these.
 pub fn Run.changed_parts(self) -> List<Size> {
   @ticked.filter(part => @tuned.parts[part].step != @original.parts[part].step)
+}
+
+// A formula that's being rounded. Unlike a Run's, it can be worse than the original.
+data Trial { formula: Formula, report: Report }
+
+// One rounding can make up for the harm of an earlier one, so no value is passed over unless the
+// formula would otherwise end up doing harm.
+fn Run.rounded(self) -> Run {
+  plain = @round_each(@changed_parts(), is_careful: false)
+  kept = if @is_harmless(plain.report) {
+    plain
+  } else {
+    @round_each(@changed_parts(), is_careful: true)
+  }
+
+  Run { ..self, tuned: kept.formula, after: kept.report }
+}
+
+fn Run.is_harmless(self, report: Report) -> Bool {
+  report.tuning_mean >= @before.tuning_mean and report.keeps_scores_of(@before)
+}
+
+fn Run.round_each(self, parts: [Size], is_careful: Bool) -> Trial {
+  var trial = Trial { formula: @tuned, report: @after }
+  for part in parts { trial = @round_one(trial, part, is_careful) }
+  trial
+}
+
+// The constant stays if it's round already, or if both of its round values are passed over.
+fn Run.round_one(self, trial: Trial, part: Size, is_careful: Bool) -> Trial {
+  var best: Trial? = none
+  for value in round_values.around(trial.formula.constant(part)) {
+    formula = @take_hold(trial.formula, part).formula_with(value, @data.features)
+    report = Report(formula, @data.searches)
+    if is_careful and not @is_harmless(report) { continue }
+    if best is some(earlier) and earlier.report.tuning_mean >= report.tuning_mean { continue }
+    best = Trial { formula, report }
+  }
+
+  best else trial
 }
 
 // Two runs whose data differ only in held-out grades take the same step, and so end the same.

@@ -4,7 +4,7 @@ import ./dataset { Grade }
 import ./examples { data_of, formula_of }
 import ./holdout
 import ./model
-import ./number
+import ./number { Number }
 import ./parser
 import ./recipes
 import ./score { Breakdown }
@@ -13,6 +13,18 @@ fn finished(formula: Formula, ticked: [Size], data: Dataset) -> Run {
   var run = Run(formula, ticked, data)
   while not run.is_finished() { run = run.after_next_constant() }
   run
+}
+
+// It stops short of rounding.
+fn after_rounds(formula: Formula, ticked: [Size], data: Dataset) -> Run {
+  var run = Run(formula, ticked, data)
+  while not run.is_finished() { run = run.after_go_to_best() }
+  run
+}
+
+fn rounds_end_on(text: Str, data: Dataset) -> Text {
+  formula = parser.parse(text, data.features)
+  after_rounds(formula, formula.constant_parts(), data).tuned.text
 }
 
 fn tune_all(text: Str, data: Dataset) -> Run {
@@ -29,7 +41,7 @@ test "the starting formula is tuned on four searches, and keeps its comments and
   expect run.tuned.text == """
     0 * title_match
     + 5.5 * body_match
-    + 1.8 * decay(age_days, 134)      # freshness
+    + 1.8 * decay(age_days, 140)      # freshness
     + 0.24 * cap(log(1 + clicks), 2.8)  # popularity
     + 0.2 * (rating ?? 3)            # unrated is 3
     - if spam > 0.6 then 2 else 0
@@ -39,11 +51,19 @@ test "the starting formula is tuned on four searches, and keeps its comments and
   expect run.after.set_aside == run.before.set_aside
 }
 
+test "the starting formula's rounds end on 134, and the nearer round value is worse" {
+  data = sample_less_every_third()
+  text = rounds_end_on(recipes.starter, data)
+  expect text.contains("decay(age_days, 134)")
+  nearer = parser.parse(text.replace("134", "130"), data.features)
+  expect Report(nearer, data.searches).tuning_mean == 0.975
+}
+
 test "a run stops after five rounds, and says if the fifth changed something" {
   first = tune_all("title_match + 0.04 * body_match", dataset.sample())
-  expect first.tuned.text == "title_match + 4.35 * body_match" and first.may_gain_more()
+  expect first.tuned.text == "title_match + 4.4 * body_match" and first.may_gain_more()
   second = tune_all(first.tuned.text, dataset.sample())
-  expect second.tuned.text == "title_match + 16.5 * body_match" and not second.may_gain_more()
+  expect second.tuned.text == "title_match + 17 * body_match" and not second.may_gain_more()
   third = tune_all(second.tuned.text, dataset.sample())
   expect third.changed_parts() == [] and third.progress.round == 1
 }
@@ -53,7 +73,79 @@ test "a constant that moves and comes back is left as it was written" {
     (formula_of("1.0 * x + 1.0 * y - 1.0 * x * y"), data_of(["q,2,4,3", "q,0,4,0", "q,1,2,1"]))
   expect Run(formula, formula.constant_parts(), data).after_next_constant().changed_parts() == [0]
   run = tune_all(formula.text, data)
-  expect run.tuned.text == "1.0 * x + 4.05 * y - 1.0 * x * y" and run.changed_parts() == [3]
+  expect run.tuned.text == "1.0 * x + 4.1 * y - 1.0 * x * y" and run.changed_parts() == [3]
+}
+
+fn file_of(rows: Str) -> Dataset {
+  dataset.read("search,title,grade,x,y,z\n{rows.replace(" / ", "\n")}")
+}
+
+const weights = "1 * x + y + 1 * z"
+const two_gaps = "p,a,3,1,0,1 / p,b,0,0,2.22,0 / q,c,3,0,0,1 / q,d,0,0,2,0"
+
+test "of two round values it takes the better, and then the lower if they're as near" {
+  expect rounds_end_on(weights, file_of(two_gaps)) == "1.25 * x + y + 2.05 * z"
+  run = tune_all(weights, file_of(two_gaps))
+  expect run.tuned.text == "1.2 * x + y + 2.1 * z"
+  expect (run.before.tuning_mean, run.after.tuning_mean) == (0.631, 1)
+}
+
+test "of two round values that are as good, it takes the nearer" {
+  (text, data) =
+    ("0.5 * x + y + 0.5 * z", file_of(two_gaps.replace("2.22", "1.57").replace(",2,", ",1.5,")))
+  expect rounds_end_on(text, data) == "1.08 * x + y + 1.52 * z"
+  run = tune_all(text, data)
+  expect run.tuned.text == "1.1 * x + y + 1.6 * z"
+  expect (run.before.tuning_mean, run.after.tuning_mean) == (0.631, 1)
+}
+
+test "a constant that rounds back keeps its spelling, and one that never moved isn't rounded" {
+  first = each("1.20", "1.255")
+  formula = parser.parse("{first} * x + y + 1 * z", ["x", "y", "z"])
+  run = finished(formula, formula.constant_parts()[each(0, 1)..], file_of(two_gaps))
+  expect run.tuned.text == "{first} * x + y + 2.1 * z" and run.changed_parts() == [4]
+  expect run.before.tuning_mean == (if first == "1.20" { 0.631 } else { 0.816 })
+  expect run.after.tuning_mean == 1
+}
+
+// Under "1 * x + y", a search for each limit, which is in the best order just while the weight is
+// over it, or under it.
+fn needing(over: [Number], under: [Number]) -> Dataset {
+  var rows = List<Text>()
+  for i, limit in over { rows.extend(["over {i},3,1,0", "over {i},0,0,{limit}"]) }
+  for i, limit in under { rows.extend(["under {i},0,1,0", "under {i},3,0,{limit}"]) }
+  data_of(rows)
+}
+
+test "rounding can give up the rounds' gain, and then the figures say so" {
+  data = needing(over: [1.22], under: [1.28])
+  expect rounds_end_on("1 * x + y", data) == "1.25 * x + y"
+  run = tune_all("1 * x + y", data)
+  expect run.tuned.text == "1.2 * x + y" and run.after == run.before
+}
+
+test "a constant isn't rounded if both values would leave the tuning mean lower than it began" {
+  run = tune_all("1 * x + y", needing(over: [1.22, 1.22], under: [1.1, 1.28, 1.28]))
+  expect run.tuned.text == "1.25 * x + y"
+  expect (run.before.tuning_mean, run.after.tuning_mean) == (0.852, 0.926)
+}
+
+// It has a feature that's always 1, which a formula can use without gaining a constant.
+fn with_ones(rows: Str) -> Dataset {
+  dataset.read("search,title,grade,x,y,z,one\n{rows.replace(" / ", ",1\n")},1")
+}
+
+test "rounding passes over a value that costs a result its score, even a held-out one" {
+  // With 1.2, h's result divides by zero.
+  data = holdout.apply(with_ones("{two_gaps} / h,e,0,1,-1.2,0"), each(["h"], ["none"]))
+  expect tune_all("-one / ({weights})", data).tuned.text == "-one / (1.3 * x + y + 2.1 * z)"
+}
+
+test "a rounding that does harm stands, if a later one makes up for it" {
+  // With 1.2 and 2.05, h's result divides by zero.
+  data = with_ones("{two_gaps} / h,e,0,1,-3.25,1")
+  expect rounds_end_on("-one / ({weights})", data) == "-one / (1.25 * x + y + 2.05 * z)"
+  expect tune_all("-one / ({weights})", data).tuned.text == "-one / (1.2 * x + y + 2.1 * z)"
 }
 
 // Twelve results in three searches, of which "held" is held out. Its grades come from their own
@@ -87,23 +179,77 @@ fn by_hand(formula: Formula, ticked: [Size], data: Dataset) -> (Formula, Bool) {
   for _ in 0..5 {
     at_start = copy text
     for part in ticked {
-      held = dial.for_part(formula_of(text), part) else panic("it's a constant")
+      held = dial.for_part(parser.parse(text, data.features), part) else panic("it's a constant")
       text = held.text_at(held.best_stop(held.sweep(data)))
     }
 
-    if text == at_start { return (formula_of(text), false) }
+    if text == at_start { return (parser.parse(text, data.features), false) }
   }
 
-  (formula_of(text), true)
+  (parser.parse(text, data.features), true)
 }
 
-test "a run ends where pressing Go to best by hand would" (seed: Int) {
-  (formula, data) = (random_formula(seed), random_data(seed, 0))
-  ticked = some_constants(formula, seed)
+fn does_harm(before: Formula, after: Formula, data: Dataset) -> Bool {
+  Report(after, data.searches).tuning_mean < Report(before, data.searches).tuning_mean
+    or data.searches.flat_map(search => search.results).any(it => {
+      Breakdown(before, it.features).score() is not none
+        and Breakdown(after, it.features).score() is none
+    })
+}
+
+// Every value with at most two significant digits.
+const round_numbers: List<Number> =
+  List.filled_by(100 * 15, i => Number.units(i % 100 * 10.pow(i / 100)))
+
+// This is the rule for rounding as someone would follow it by hand, typing each value in.
+fn rounded_by_hand(original: Formula, tuned: Formula, data: Dataset, is_careful: Bool) -> Formula {
+  var formula = copy tuned
+  for part in original.constant_parts() {
+    value = tuned.constant(part)
+    if value == original.constant(part) or round_numbers.has(value) { continue }
+    span = formula.parts[part].span
+    formula = [
+      round_numbers.filter(it => it < value).max(),
+      round_numbers.filter(it => it > value).min(),
+    ]
+        .filter_map(it => it)
+        .map(
+          it => parser.parse(
+            "{formula.text[..span.start]}{it}{formula.text[span.end..]}",
+            data.features,
+          )
+        )
+        .filter(it => not (is_careful and does_harm(original, it, data)))
+        .min_by(
+          it => (
+            -Report(it, data.searches).tuning_mean,
+            (it.constant(part) - value).abs(),
+            it.constant(part),
+          )
+        )
+      else formula
+  }
+
+  if does_harm(original, formula, data) {
+    rounded_by_hand(original, tuned, data, is_careful: true)
+  } else {
+    formula
+  }
+}
+
+fn expect_same_as_by_hand(formula: Formula, ticked: [Size], data: Dataset) {
   run = finished(formula, ticked, data)
-  (expected, did_fifth_change) = by_hand(formula, ticked, data)
+  (tuned, did_fifth_change) = by_hand(formula, ticked, data)
+  expect after_rounds(formula, ticked, data).tuned.parts.map(it => it.step)
+    == tuned.parts.map(it => it.step)
+  expected = rounded_by_hand(formula, tuned, data, is_careful: false)
   expect run.tuned.parts.map(it => it.step) == expected.parts.map(it => it.step)
   expect run.may_gain_more() == did_fifth_change
+}
+
+test "a run ends where pressing Go to best and then rounding by hand would" (seed: Int) {
+  formula = random_formula(seed)
+  expect_same_as_by_hand(formula, some_constants(formula, seed), random_data(seed, 0))
 }
 
 test "a proposal's text differs only in the ticked constants that it lists, and gives its figures" (
@@ -135,4 +281,41 @@ test "a run does no harm, and ends the same whatever the held-out grades are" (s
     had_score = Breakdown(formula, found.features).score() is not none
     expect Breakdown(tuned, found.features).score() is not none or not had_score
   }
+}
+
+// Each search turns on a narrow range of the weights, and the held-out results lose their scores at
+// or near round values. So rounding often does harm here, which it seldom does above.
+fn touchy_data(seed: Int) -> Dataset {
+  var rng = random.new(seed), rows = List<Text>()
+  for i in 0..12 {
+    (x, z) = [(1, 0), (0, 1), (1, 1)][rng.below(3)]
+    (grade, hundredths) = [
+      (3, 122),
+      (3, 123),
+      (0, 127),
+      (0, 128),
+      (0, 110),
+      (3 * rng.below(2), 90 + rng.below(50)),
+    ][rng.below(6)]
+    limit = Number.units(100 * hundredths) * (x + z)
+    rows.extend(["q{i},a,{grade},{x},0,{z}", "q{i},b,{3 - grade},0,{limit},0"])
+    if i < 4 {
+      rows.push("h,c,0,{x},-{Number.units(11_000 + 500 * rng.below(5)) * (x + z)},{z}")
+    }
+  }
+
+  holdout.apply(with_ones(rows.join(" / ")), ["h"])
+}
+
+test "rounding touches only what the rounds changed, and does no harm even where it easily could" (
+  seed: Int,
+) {
+  (first, second) = (["1", "1.20", "1.255"][seed.floor_mod(3)], ["1", "1.125"][seed.floor_mod(2)])
+  data = touchy_data(seed)
+  formula = parser.parse("-one / ({first} * x + y + {second} * z)", data.features)
+  run = tune_all(formula.text, data)
+  moved = after_rounds(formula, formula.constant_parts(), data).changed_parts()
+  expect run.changed_parts().all(part => moved.has(part))
+  expect not does_harm(formula, run.tuned, data)
+  expect_same_as_by_hand(formula, formula.constant_parts(), data)
 }

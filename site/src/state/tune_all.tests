@@ -86,7 +86,7 @@ test "a run that's started over owes nothing to the one before" {
   tab.type("Formula", "title_match + 0.04 * body_match")
   tune(tab)
   tab.click("Apply")
-  expect tab.value("Formula") == "title_match + 4.35 * body_match"
+  expect tab.value("Formula") == "title_match + 4.4 * body_match"
 }
 
 test "when two tabs tune at once, applying one proposal discards the other" {

@@ -25,7 +25,7 @@ test "the starting formula's proposal is applied as one step, and gives the figu
   tab.click("Hold out every third")
   tab.click("Tune all")
   tune(tab)
-  expect proposed(tab) == ["3 → 0", "2 → 5.5", "1.5 → 1.8", "90 → 134", "0.6 → 0.24", "4 → 2.8"]
+  expect proposed(tab) == ["3 → 0", "2 → 5.5", "1.5 → 1.8", "90 → 140", "0.6 → 0.24", "4 → 2.8"]
   expect outlook(tab) == [
     "Tuning mean", "0.648 → 0.977", "+0.329", "4 gain, 0 suffer, 0 same",
     "Held-out mean", "0.667 → 0.792", "+0.125", "2 gain, 0 suffer, 0 same",
@@ -36,7 +36,7 @@ test "the starting formula's proposal is applied as one step, and gives the figu
   tab.click("Apply")
   expect tab.texts(css(".mean, .overall .change, .unscored"))
     == ["0.977", "+0.329", "0.792", "+0.125", "3 of 48 set aside"]
-  expect tab.value("Formula").contains("+ 1.8 * decay(age_days, 134)      # freshness")
+  expect tab.value("Formula").contains("+ 1.8 * decay(age_days, 140)      # freshness")
   expect tab.value("Formula").bytes.count(c => c == '#') == 3
 
   tab.click("Undo")
@@ -50,8 +50,11 @@ test "only the ticked constants are tuned" {
   tab.click("Tune all")
   for position in 3..=12 { tab.click(css(tick(position))) }
   tune(tab)
-  expect proposed(tab) == ["3 → 0", "2 → 11.4"]
-  expect tab.texts(css(".outlook b")) == ["0.648 → 0.964", "0.667 → 0.815"]
+  expect proposed(tab) == ["3 → 0", "2 → 12"]
+  expect tab.texts(css(".outlook b")) == ["0.648 → 0.964", "0.667 → 0.806"]
+
+  tab.click("Apply")
+  expect tab.texts(css(".mean")) == ["0.964", "0.806"]
 }
 
 test "with none held out the gain is unchecked, and each run starts from the current formula" {
@@ -60,19 +63,68 @@ test "with none held out the gain is unchecked, and each run starts from the cur
   tab.type("Formula", "title_match + 0.04 * body_match")
   tab.click("Tune all")
   tune(tab)
-  expect proposed(tab) == ["0.04 → 4.35"] and outlook(tab)[..2] == ["Mean", "0.420 → 0.752"]
+  expect proposed(tab) == ["0.04 → 4.4"] and outlook(tab)[..2] == ["Mean", "0.420 → 0.752"]
   expect tab.has_text(css(".news"), "The gain is unchecked")
   expect tab.has_text(css(".news"), "tuning again may gain more")
 
   tab.click("Apply")
   tune(tab)
-  expect proposed(tab) == ["4.35 → 16.5"] and tab.texts(css(".outlook b")) == ["0.752 → 0.844"]
+  expect proposed(tab) == ["4.4 → 17"] and tab.texts(css(".outlook b")) == ["0.752 → 0.844"]
   expect not tab.has_text(css(".news"), "tuning again may gain more")
 
   tab.click("Apply")
   tune(tab)
   expect tab.texts(css(".news p")) == ["There's nothing to change."]
   expect not tab.is_visible("Apply") and outlook(tab) == []
+}
+
+const two_gaps = "search,title,grade,x,y,z\np,a,3,1,0,1\np,b,0,0,2.22,0\nq,c,3,0,0,1\nq,d,0,0,2,0"
+
+test "a proposal is rounded, but Go to best isn't" {
+  tab = open_tab("/")
+  open_csv(tab, two_gaps)
+  tab.click("Close")
+  tab.type("Formula", "1 * x + y + 1 * z")
+  tab.click("Tune all")
+  tune(tab)
+  expect proposed(tab) == ["1 → 1.2", "1 → 2.1"]
+  expect outlook(tab) == ["Mean", "0.631 → 1.000", "+0.369", "2 gain, 0 suffer, 0 same"]
+
+  tab.press_in(css(".term-0 .constant"), "enter")
+  expect tab.is_visible("Go to best (1.25)")
+}
+
+test "a constant that rounds back isn't listed, and if it's the only one there's nothing to change" {
+  tab = open_tab("/")
+  open_csv(tab, two_gaps)
+  tab.click("Close")
+  tab.type("Formula", "1.20 * x + y + 1 * z")
+  tab.click("Tune all")
+  tune(tab)
+  expect proposed(tab) == ["1 → 2.1"] and tab.is_visible("It proposes to change 1 constant.")
+  tab.click("Apply")
+  expect tab.value("Formula") == "1.20 * x + y + 2.1 * z"
+
+  // Only 1.25 suits both searches, and 1.3 is no better than 1.2.
+  open_csv(tab, "search,title,grade,x,y\np,a,3,1,0\np,b,0,0,1.22\nq,c,0,1,0\nq,d,3,0,1.28")
+  tab.click("Close")
+  tab.type("Formula", "1.20 * x + y")
+  tune(tab)
+  expect tab.texts(css(".news p")) == ["There's nothing to change."] and not tab.is_visible("Apply")
+}
+
+test "a fall that only rounding brings is counted and warned of" {
+  tab = open_tab("/")
+  open_csv(tab, "{two_gaps}\nh,e,0,0,0,1\nh,f,3,0,2.07,0")
+  tab.click("Close")
+  tab.click("Hold out every third")
+  tab.type("Formula", "1 * x + y + 1 * z")
+  tab.click("Tune all")
+  tune(tab)
+  expect proposed(tab) == ["1 → 1.2", "1 → 2.1"]
+  expect outlook(tab)[4..]
+    == ["Held-out mean", "1.000 → 0.631", "−0.369", "0 gain, 1 suffer, 0 same"]
+  expect tab.has_text(css(".news"), "Warning: the held-out mean falls.")
 }
 
 test "a fall in the held-out mean is warned of, and held-out grades don't change the proposal" {
