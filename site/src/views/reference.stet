@@ -73,6 +73,18 @@ pub view Reference() {
         <li>"A value that's struck out is in a branch that wasn't taken."</li>
         <li>"Tied results keep the order that they have in the data."</li>
       </ul>
+      <h3 class="caption">"Tune all"</h3>
+      <ul>
+        <li>
+          "Proposals are rounded to two significant digits. Each constant that the run changed goes up "
+          "or down, whichever gives the higher tuning mean. The figures shown are those of the rounded "
+          "values."
+        </li>
+        <li>
+          "A proposal never lowers the tuning mean or costs a result its score. A constant keeps its "
+          "extra digits where rounding it either way would."
+        </li>
+      </ul>
       <h3 class="caption">"Holding out"</h3>
       <ul>
         <li>

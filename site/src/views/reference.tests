@@ -48,3 +48,10 @@ test "holding out is explained beside its buttons, and more fully in the referen
   tab.click("Reference")
   expect tab.count(css(".reference li"), showing: "judge by the tuning mean") == 1
 }
+
+test "the reference says that proposals are rounded, and when one isn't" {
+  tab = open_tab("/")
+  tab.click("Reference")
+  expect tab.count(css(".reference li"), showing: "rounded to two significant digits") == 1
+  expect tab.count(css(".reference li"), showing: "keeps its extra digits") == 1
+}
