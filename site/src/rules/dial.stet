@@ -26,7 +26,7 @@ pub fn for_part(formula: Formula, part: Size) -> Dial? {
   :constant(written) = formula.parts[part].step else return none
   spacing = reach(written).div(last_stop, :down)
   start = nearest_stop(F64(written) / F64(spacing))
-  Dial { part, start, written, spacing, formula }
+  Dial { part, start, written, spacing, formula: copy formula }
 }
 
 // A constant that comes back to its value in an earlier formula gets its spelling back, as in 1.50.

@@ -48,8 +48,8 @@ proof fn same_choice(dial: Dial, one: [Report], other: [Report]) {
   prove one[second].keeps_scores_of(one[dial.start])
 }
 
-// This is all that Go to best reads.
-spec fn are_judged_alike(one: Report, other: Report) -> Bool {
+// This is all that Go to best and rounding read.
+pub spec fn are_judged_alike(one: Report, other: Report) -> Bool {
   one.tuning_mean == other.tuning_mean
     and one.set_aside.size == other.set_aside.size
     and every i in 0..one.set_aside.size {
@@ -58,7 +58,7 @@ spec fn are_judged_alike(one: Report, other: Report) -> Bool {
     }
 }
 
-proof fn reports_agree(formula: Formula, a: Dataset, b: Dataset) {
+pub proof fn reports_agree(formula: Formula, a: Dataset, b: Dataset) {
   require is_regraded(a, b)
   claim if Report(formula, a.searches) returns one and Report(formula, b.searches) returns other {
     are_judged_alike(one, other)

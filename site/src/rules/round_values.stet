@@ -5,7 +5,6 @@ import ./number { Number, Value }
 // The round values just below and just above a constant. The nearer is first, or the lower if
 // they're as near. A constant that's already round has none.
 pub fn around(constant: Value) -> List<Value> {
-  require constant >= 0
   claim result.size == (if is_round(constant.units) { 0 } else { 2 })
   claim if result is [first, second] {
     is_round(first.units)
@@ -18,8 +17,8 @@ pub fn around(constant: Value) -> List<Value> {
     every units in min(first, second).units + 1..max(first, second).units { not is_round(units) }
   }
 
-  (below, above) =
-    (Number.units(round_down(constant.units)), Number.units(round_up(constant.units)))
+  exact = Size.of(constant.units) else panic("a constant is written without a sign")
+  (below, above) = (Number.units(round_down(exact)), Number.units(round_up(exact)))
   if below == above { return [] }
   if constant - below <= above - constant { [below, above] } else { [above, below] }
 }

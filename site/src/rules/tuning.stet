@@ -4,10 +4,15 @@
 import ./dataset { Dataset }
 import ./dial { Dial }
 import ./formula { Formula }
-import ./no_peeking { go_to_best_ignores_held_out_grades, is_regraded }
+import ./no_peeking {
+  are_judged_alike, go_to_best_ignores_held_out_grades, is_regraded, reports_agree,
+}
+import ./number { Value }
 import ./quality { Report, is_report_on }
 import ./round_values
 import ./score { Breakdown }
+
+part tuning_proofs
 
 pub const max_rounds = 5
 
@@ -91,6 +96,13 @@ pub fn Run.changed_parts(self) -> List<Size> {
   @ticked.filter(part => @tuned.parts[part].step != @original.parts[part].step)
 }
 
+spec fn Run.is_changed(self, part: Size) -> Bool {
+  @ticked.has(part)
+    and part < @tuned.parts.size
+    and part < @original.parts.size
+    and @tuned.parts[part].step != @original.parts[part].step
+}
+
 // A formula that's being rounded. Unlike a Run's, it can be worse than the original.
 data Trial { formula: Formula, report: Report }
 
@@ -112,23 +124,43 @@ fn Run.is_harmless(self, report: Report) -> Bool {
 }
 
 fn Run.round_each(self, parts: [Size], is_careful: Bool) -> Trial {
+  proved require every part in parts { @is_changed(part) }
+  claim is_report_on(result.report, result.formula, @data.searches)
+  claim if is_careful { @is_harmless(result.report) }
+  claim trial_after(self, parts, is_careful) == some(result)
+
   var trial = Trial { formula: @tuned, report: @after }
-  for part in parts { trial = @round_one(trial, part, is_careful) }
+  for done, part in parts {
+    invariant trial_after(self, parts[..done], is_careful) == some(trial)
+
+    trial = @round_one(trial, part, is_careful)
+  }
+
   trial
 }
 
 // The constant stays if it's round already, or if both of its round values are passed over.
 fn Run.round_one(self, trial: Trial, part: Size, is_careful: Bool) -> Trial {
-  var best: Trial? = none
-  for value in round_values.around(trial.formula.constant(part)) {
-    formula = @take_hold(trial.formula, part).formula_with(value, @data.features)
-    report = Report(formula, @data.searches)
-    if is_careful and not @is_harmless(report) { continue }
-    if best is some(earlier) and earlier.report.tuning_mean >= report.tuning_mean { continue }
-    best = Trial { formula, report }
+  proved require @is_changed(part)
+
+  [nearer, farther] = round_values.around(trial.formula.constant(part)) else return trial
+  (near, far) = (@trial_of(trial.formula, part, nearer), @trial_of(trial.formula, part, farther))
+  (best, other) = if far.report.tuning_mean > near.report.tuning_mean {
+    (far, near)
+  } else {
+    (near, far)
   }
 
-  best else trial
+  if not is_careful or @is_harmless(best.report) { return best }
+  if @is_harmless(other.report) { other } else { trial }
+}
+
+fn Run.trial_of(self, formula: Formula, part: Size, value: Value) -> Trial {
+  // Rounding rewrites only a constant that the rounds changed.
+  proved require @is_changed(part)
+
+  changed = @take_hold(formula, part).formula_with(value, @data.features)
+  Trial { formula: changed, report: Report(changed, @data.searches) }
 }
 
 // Two runs whose data differ only in held-out grades take the same step, and so end the same.
@@ -140,6 +172,10 @@ pub proof fn tune_all_ignores_held_out_grades(a: Run, b: Run) {
 
   if dial.for_part(a.tuned, a.ticked[a.progress.done]) is some(taken) {
     go_to_best_ignores_held_out_grades(taken.spelled_as_in(a.original), a.data, b.data)
+  }
+
+  if a.after_go_to_best() returns one and b.after_go_to_best() returns other {
+    rounding_ignores_held_out_grades(one, other)
   }
 }
 
