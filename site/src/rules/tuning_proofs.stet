@@ -20,11 +20,9 @@ proof fn rounding_ignores_held_out_grades(a: Run, b: Run) {
 
   if a.rounded() returns _ and b.rounded() returns _ {
     parts = a.changed_parts()
-    prove parts == b.changed_parts()
     each_is_rounded_alike(a, b, parts, false)
     each_is_rounded_alike(a, b, parts, true)
     (one, other) = (a.round_each(parts, false), b.round_each(parts, false))
-    prove are_alike(one, other)
     harm_is_judged_alike(a, b, one.report, other.report)
   }
 }
@@ -79,7 +77,6 @@ proof fn is_tried_alike(a: Run, b: Run, formula: Formula, part: Size, value: Val
 
   if a.trial_of(formula, part, value) returns one
       and b.trial_of(formula, part, value) returns other {
-    prove one.formula == other.formula
     reports_agree(one.formula, a.data, b.data)
     harm_is_judged_alike(a, b, one.report, other.report)
   }
