@@ -37,18 +37,21 @@ The formula, the baseline, what's held out and your file are kept in the browser
 - Checked at run time: that there's a report for each value, and that all cover the same number of searches.
 
 **No held-out grade affects a value that Go to best or Tune all offers.**
-- Proved: on two sets of data that differ only in held-out grades, Go to best makes the same choice, and each step of Tune all gives the same formula and goes on or stops alike (`no_peeking.stet`, `tuning.stet`).
+- Proved: on two sets of data that differ only in held-out grades, Go to best makes the same choice, and each step of Tune all, including the rounding, gives the same formula and goes on or stops alike (`no_peeking.stet`, `tuning.stet`).
 - Proved: just the named searches are held out, or none if that would be all, so there's always one to tune on (`holdout.stet`).
 - Proved: each mean is that of its own searches' figures (`quality.stet`). The counts are of those searches too, and the one that's named suffers most, and is the earliest of equals (`tally.stet`).
 - Only tested: which names the buttons and a change of data pass on, saving and sharing them, and the marks.
 
 **Tune all never lowers the tuning mean, and never costs a result its score in any search.**
-- Proved: both hold after every step of a run, measured from the formula that it began with, and there are at most five rounds (`tuning.stet`).
-- Only tested: that it gains anything, and ends where pressing Go to best by hand would. `site/test/responsive.mjs` checks that with 500 results and the starting formula, the built page never stalls for a second.
+- Proved: both hold after every step of a run, and of its rounded proposal, measured from the formula that it began with, and there are at most five rounds (`tuning.stet`).
+- Only tested: that it gains anything, and that its rounds end where pressing Go to best by hand would. `site/test/responsive.mjs` checks that with 500 results and the starting formula, the built page never stalls for a second.
 
 **Proposals are rounded, and rounding touches only constants that the run changed.** After the rounds, each of those that has over two significant digits goes, in written order, to the round value just below or just above it, such as 130 or 140 for 134. It takes the one with the higher tuning mean, with the earlier roundings in place, then the nearer, and then the lower. That can give up some of the rounds' gain, or all of it.
 
 The rule above comes first. If the rounded formula would have a lower tuning mean than the one that the run began with, or lose one of its scores, the rounding is done again, passing over each value that would. A constant with neither value left stays as the rounds left it.
+- Proved: the two values that are tried are the closest round ones below and above the constant, and one that's already round has none (`round_values.stet`). Only a ticked constant that the rounds changed is picked to be rewritten (`tuning.stet`).
+- Only tested, against a model that rounds by hand: that every such constant is rounded, the choice between its two values, and that rewriting it changes no other.
+- Checked at run time: that a constant isn't negative.
 
 **Applying a proposal changes only ticked constants, and gives exactly the figures that it showed.** The comments, the spacing and the baseline stay as they were. A constant that moves and comes back, or rounds back, isn't listed, and keeps its spelling, such as 1.50.
 - Proved: a proposal's figures are those of the formula before and the formula that's proposed, on the data that the run began with (`tuning.stet`).
@@ -78,7 +81,7 @@ The rule above comes first. If the rounded formula would have a lower tuning mea
 - Proved: `*`, `/` and saturate answer ≈0 just when the exact answer isn't zero but rounds to 0, and the exact operators never do. Decay and gauss never answer a plain 0. Log and ln can only for 1, and sqrt and `^` only for 0, and for those inputs they never answer ≈0 (`arithmetic.stet`). The next step gets 0 (`meaning.stet`).
 - Only tested: telling a tiny cell from a zero, writing ≈0 above the right parts, the counts, and that the line moves nothing.
 
-Apart from the one about panics, the proofs are about calls that return, and none says what the page draws. For that, random formulas are compared with a plain model (`model.tests`): thousands from their text to each part's label, and 48 on the page itself, with their values, marks, scores and order. More page tests read back the explanations, bars and charts, and compare them with figures that were worked out separately. The baseline, scrubbing, Undo and saving are only tested too.
+Apart from the one about panics, the proofs are about calls that return, and none says what the page draws. For that, random formulas are compared with a plain model (`model.tests`): thousands from their text to each part's label, and 48 on the page itself, with their values, marks, scores and order. More page tests read back the explanations, bars and charts, and compare them with figures that were worked out separately. The baseline, scrubbing, the charts' scales, Undo and saving are only tested too.
 
 ## Choices and limits
 
@@ -90,7 +93,7 @@ Apart from the one about panics, the proofs are about calls that return, and non
 - Ticks last through this tab's tuning and scrubbing, and any other change to the formula's text resets them. That includes Undo, and scrubbing or tuning in another tab. They aren't saved, and are locked during a run.
 - Tune all gives up its place to the charts while you hold a constant, and closing it stops a run or discards its proposal. Pinning a baseline does neither.
 - Whether tuning again may gain more depends only on the fifth round, and not on rounding. If every constant rounds back, it just says that there's nothing to change.
-- Tune all runs in a worker. With 500 results, the starting formula takes about 15 seconds, and the largest formula over a second for each constant in each round.
+- Tune all runs in a worker. With 500 results, the starting formula takes about 15 seconds, and the largest formula over a second for each constant in each round. Rounding adds at most a twenty-fifth of a round, and has no line of its own in the progress.
 - A failure in a branch that isn't taken does no harm. `??` stands in for a missing feature, and never for bad arithmetic. If an operator meets both, as in `(rating + 1/0) ?? 3`, the bad arithmetic counts, and the result is set aside.
 - A `^` can't follow a stand-in that begins with a minus. In place of `x ?? -1 ^ 2`, write `(x ?? -1) ^ 2` or `x ?? -(1 ^ 2)`. A saved formula like that opens as it was written, with the mistake shown. If it's the baseline, no changes are shown, and Back to baseline brings it into the editor to be mended.
 - The minus of a stand-in covers any `??` after it, so `x ?? -y ?? 3` is `x ?? -(y ?? 3)`.
