@@ -76,9 +76,9 @@ pub view Reference() {
       <h3 class="caption">"Tune all"</h3>
       <ul>
         <li>
-          "Proposals are rounded to two significant digits. Each constant that the run changed goes up "
-          "or down, whichever gives the higher tuning mean. The figures shown are those of the rounded "
-          "values."
+          "Proposals are rounded to two significant digits. A constant that the run changed, if it has "
+          "more, goes up or down, whichever gives the higher tuning mean. The figures shown are those "
+          "of the rounded values."
         </li>
         <li>
           "A proposal never lowers the tuning mean or costs a result its score. A constant keeps its "
