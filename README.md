@@ -24,6 +24,13 @@ The formula, the baseline, what's held out and your file are kept in the browser
 
 ## The rules that it keeps
 
+The proofs have three gaps in common. Tests cover each of them.
+- **A search's quality figure isn't proved right.** The proofs about means and tuning take it as given.
+- **Reading and rewriting a formula's text aren't proved.** The proofs start from the formula as it was read.
+- **Nothing that the page draws is proved,** and nor are the baseline, scrubbing, Undo or saving.
+
+Scoring a result is proved never to panic. The other proofs say that an answer is right, and not that there will be one.
+
 **Tied results keep a fixed order,** which is that of their rows in the data.
 - Proved: a higher score comes first, and a tie goes to the earlier row, so two results are in the same order under every formula that ties them. Every result is either ranked once or set aside once, and counts as tied just when another has its score (`ranking.stet`).
 - Only tested: that reading a file keeps the order of its rows, and that the sentence about a tie names the result that's higher in the list.
@@ -31,26 +38,26 @@ The formula, the baseline, what's held out and your file are kept in the browser
 **The order of a file's rows never changes quality.** Each place in a tie earns the mean gain of all the results in that tie, including any below fifth place. That goes for the searches, the means, the baseline and scrubbing.
 - Only tested: on generated files, quality is compared with a model, and with the same file shuffled (`quality.tests`).
 
-**Go to best never lowers the tuning mean, and never costs a result its score.** Both are measured from when you took hold of the constant, and not from where you've scrubbed it since. It passes over any value that sets aside a result, in any search, even a held-out one, that had a score then. Of the rest it takes the highest tuning mean, and then the nearest value. You can still scrub to any value by hand.
-- Proved: its choice has a tuning mean that's no lower and loses no score. No other value that loses none has a higher one, and of equals it's the fewest steps away, and then the lower (`dial.stet`). A value counts as losing none just when every result that had a score still has one (`quality.stet`).
+**Go to best never lowers the tuning mean, and never costs a result its score.** Both are measured from when you took hold of the constant. It tries only the 101 values that you can scrub to, so it can miss a better one between them. It passes over any that costs a result its score, even in a held-out search, though you can still scrub there by hand. Of the rest it takes the highest tuning mean, then the fewest steps away, and then the lower.
+- Proved: it chooses among those 101 values in just that way, so the tuning mean is no lower, and every result that had a score still has one (`dial.stet`, `quality.stet`).
 - Only tested: that each value is judged by the formula that scrubbing there writes.
-- Checked at run time: that there's a report for each value, and that all cover the same number of searches.
+- Checked at run time: that each value has figures for the same number of searches.
 
 **No held-out grade affects a value that Go to best or Tune all offers.**
 - Proved: on two sets of data that differ only in held-out grades, Go to best makes the same choice, and each step of Tune all, including the rounding, gives the same formula and goes on or stops alike (`no_peeking.stet`, `tuning.stet`).
 - Proved: just the named searches are held out, or none if that would be all, so there's always one to tune on (`holdout.stet`).
-- Proved: each mean is that of its own searches' figures (`quality.stet`). The counts are of those searches too, and the one that's named suffers most, and is the earliest of equals (`tally.stet`).
-- Only tested: which names the buttons and a change of data pass on, saving and sharing them, and the marks.
+- Proved: each mean, and its counts of searches that gain, suffer and stay the same, come from its own searches alone. The search that's named is the one that suffers most, or the earliest of equals (`quality.stet`, `tally.stet`).
+- Only tested: that the buttons, a change of data, a reload and another tab leave the right searches held out, and marked so.
 
 **Tune all never lowers the tuning mean, and never costs a result its score in any search.**
-- Proved: both hold after every step of a run, and of its rounded proposal, measured from the formula that it began with, and there are at most five rounds (`tuning.stet`).
-- Only tested: that it gains anything, and that its rounds end where pressing Go to best by hand would. `site/test/responsive.mjs` checks that with 500 results and the starting formula, the built page never stalls for a second.
+- Proved: both hold throughout the rounds, and for the rounded proposal, measured from the formula that it began with (`tuning.stet`).
+- Only tested: that it gains anything, that it stops after five rounds, and that its rounds end where pressing Go to best by hand would. `site/test/responsive.mjs` checks that with 500 results and the starting formula, the built page never stalls for a second.
 
 **Proposals are rounded, and rounding touches only constants that the run changed.** After the rounds, each of those that has over two significant digits goes, in written order, to the round value just below or just above it, such as 130 or 140 for 134. It takes the one with the higher tuning mean, with the earlier roundings in place, then the nearer, and then the lower. That can give up some of the rounds' gain, or all of it.
 
-The rule above comes first. If the rounded formula would have a lower tuning mean than the one that the run began with, or lose one of its scores, the rounding is done again, passing over each value that would. A constant with neither value left stays as the rounds left it.
-- Proved: the two values that are tried are the closest round ones below and above the constant, and one that's already round has none (`round_values.stet`). Only a ticked constant that the rounds changed is picked to be rewritten (`tuning.stet`).
-- Only tested, against a model that rounds by hand: that every such constant is rounded, the choice between its two values, and that rewriting it changes no other.
+Doing no harm comes before rounding. If the rounded formula would have a lower tuning mean than the one that the run began with, or lose one of its scores, the rounding is done again, passing over each value that would. A constant with neither value left stays as the rounds left it.
+- Proved: it finds the closest round values below and above a constant, or none if that's already round (`round_values.stet`). Only a ticked constant that the rounds changed is picked to be rewritten (`tuning.stet`).
+- Only tested, against a model that rounds by hand: that every such constant is rounded, that it gets the better of its two values, and that rewriting it changes no other.
 - Checked at run time: that a constant isn't negative.
 
 **Applying a proposal changes only ticked constants, and gives exactly the figures that it showed.** The comments, the spacing and the baseline stay as they were. A constant that moves and comes back, or rounds back, isn't listed, and keeps its spelling, such as 1.50.
@@ -73,15 +80,15 @@ The rule above comes first. If the rounded formula would have a lower tuning mea
 - Proved: `+`, `-`, `*`, `/`, `not`, comparisons, min (and so cap), max, abs and saturate give the right answer to four places, and fail only when they should (`arithmetic.stet`).
 - Proved: the terms' shares add up to the score exactly, and that's the score by which the result is ranked (`score.stet`, `ranking.stet`).
 - Proved: the differences between two results' terms add up to the gap between their scores (`gap.stet`).
-- Proved: the feature that's said to help the lower result most does raise its score, and no other raises it more, even one that the higher result lacks (`what_if.stet`).
-- Only tested: reading a formula, printing a number in full, and the answers of `^`, log, ln, sqrt, decay and gauss, which come from floats. Of those, it's just proved that they refuse a bad logarithm, square root or halfway point, and a negative power of zero.
+- Proved: in "With A's clicks, B would score 7.1963", that score is right, and is more than B has now. No other feature of A's would do more for B, and nor would going without one that A lacks (`what_if.stet`).
+- Only tested: printing a number in full, and the answers of `^`, log, ln, sqrt, decay and gauss, which come from floats. Of those, it's just proved that they refuse a bad logarithm, square root or halfway point, and a negative power of zero.
 - Checked at run time: that the parser builds a well-formed formula of at most 400 terms, that two compared scores have the same number of terms, and that a breakdown has a value or a failure for each part.
 
-**No value is silently rounded to zero.** Where a step's own answer, or a file's cell, isn't zero but rounds to 0, however tiny it is, its part shows ≈0, and the next step uses 0. A true zero shows 0, and so does a part that's zero only because an input is 0 or ≈0. A line under the term, such as "Rounds to 0 for 23 results", counts the scored results, in all searches, that have a ≈0 there that isn't struck out. Every term keeps room for that line, so it never moves a constant. Data shows such a cell as ≈0, and Reference counts them for each feature.
-- Proved: `*`, `/` and saturate answer ≈0 just when the exact answer isn't zero but rounds to 0, and the exact operators never do. Decay and gauss never answer a plain 0. Log and ln can only for 1, and sqrt and `^` only for 0, and for those inputs they never answer ≈0 (`arithmetic.stet`). The next step gets 0 (`meaning.stet`).
+**No value is silently rounded to zero.** Where a step's own answer, or a file's cell, isn't zero but rounds to 0, however tiny it is, its part shows ≈0, and the next step uses 0. A true zero shows 0, and so does a part that's zero only because an input is 0 or ≈0. A line under the term, such as "Rounds to 0 for 23 results", counts the scored results, in all searches, that have a ≈0 there that isn't struck out. Every term keeps room for that line, so it never moves a constant. Data shows such a cell as ≈0, and Reference counts them for each feature. Other rounding isn't marked, though it can be large for a small value: `1/15000` is 0.0001.
+- Proved: no operator or function answers a plain 0 where its true answer isn't zero, or ≈0 where it is. The proof leaves out `0 ^ 0`, which is 1 (`arithmetic.stet`). After a ≈0, the next step gets 0 (`meaning.stet`).
 - Only tested: telling a tiny cell from a zero, writing ≈0 above the right parts, the counts, and that the line moves nothing.
 
-Apart from the one about panics, the proofs are about calls that return, and none says what the page draws. For that, random formulas are compared with a plain model (`model.tests`): thousands from their text to each part's label, and 48 on the page itself, with their values, marks, scores and order. More page tests read back the explanations, bars and charts, and compare them with figures that were worked out separately. The baseline, scrubbing, the charts' scales, Undo and saving are only tested too.
+To test what the page draws, random formulas are compared with a plain model (`model.tests`): thousands from their text to each part's label, and 48 on the page itself, with their values, marks, scores and order. More page tests read back the explanations, bars and charts, and compare them with figures that were worked out separately.
 
 ## Choices and limits
 
