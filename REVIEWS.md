@@ -41,3 +41,50 @@ Each of these follows a ticket or README.md, but could hurt a user. Items 1 to 3
 6. **A look at other data forgets what's held out.** Hold out every third, open the tea file, and go back to the sample. None is held out, so the next run tunes on the searches that were kept as a check.
 7. **A scrub in another tab empties Undo, even if it's put back.** One arrow and then Escape there is enough. A baseline that was replaced is only in Undo, so it's then gone.
 8. **Tune all is slow on a large formula.** With 500 results and 80 terms such as `0.1 * decay(age_days, 5)`, it set 4 of 160 constants in 20 seconds. At that rate, five rounds take about an hour. Stop works at once.
+
+## 2027-01-08, second review, at 81dee7d
+
+Three bugs on a touch screen, and a very small one in Data. I found no wrong score, order, quality figure, chart or proposal. The code hasn't changed since the review above, so its bugs and questions still stand.
+
+### What was tried
+
+All of it was on the built site, in Chromium, and aimed at what the first review left. Touch was Chromium's emulation, and not a real phone.
+- Taps and swipes at each height of the screen, drags with keys pressed partway, double clicks, and Escape and Ctrl+Z under each dialog and menu.
+- The second, careful pass of rounding, which no random run had reached. A separate model found 64 runs that need it among 27,000, and 7 of those would otherwise lose a score. The page agreed on all 64, and on their 485 charts at every value.
+- The editor with an input method, a Russian keyboard, pasted line ends, fast typing and 301 steps of Undo.
+- Tune all offline and then online, older and broken saved work, cells that round on a half, UTF-16 and Latin-1 files, long and right-to-left titles, and the Data table's filter and pages.
+- 1,200 random steps by mouse and keyboard, with resizing. Nothing panicked, the breakdown always added up, and what was saved matched the editor.
+
+### Bugs, worst first
+
+Bugs 1 to 3 use the sample and the starting formula, on a touch screen of 390 by 800.
+
+**1. Scrolling with a finger on a chart rewrites the constant.**
+- Input: tap the 3 of `3 * title_match`, and press Go to best, for 0 and a mean of 0.878. Put a finger near the right end of any search's chart, and swipe straight down to scroll to the results.
+- Right answer: the page scrolls, and the constant stays 0. constant.tests asks the same of a scroll that begins on a constant.
+- What it did: the page scrolled, the formula became `9 * title_match`, and the mean fell to 0.518. That's saved at once. Put back gives 3, and not the 0 that was chosen. With 20 searches, swiping to reach the lower charts changes the constant too.
+
+**2. One tap on a constant also presses whatever opens under the finger.**
+- Input: with no constant held, scroll until the 3 of `3 * title_match` is about 540 pixels from the top, and tap it once. Or put the 90 at about 575, and tap that.
+- Right answer: the charts open at 3 → 3, or 90 → 90, as they do for a tap higher up the screen, or for a mouse.
+- What it did: the first tap pressed Go to best, and wrote `0 * title_match`. The second moved the slider, and wrote a half-life of 190. With the 90 at 540, the charts closed again at once. Lower down, a tap on the 3 opened another search.
+- To see it, use DevTools' `Input.dispatchTouchEvent`. `Input.synthesizeTapGesture` sends no click here, even to a plain tab, and so hides it.
+
+**3. Scrolling with a finger on a constant can throw away Tune all's proposal.**
+- Input: run Tune all until it proposes. Put a finger on the 3 in the breakdown, and scroll with a slightly slanted swipe, 120 pixels up and 25 to the right. Close the charts that this opens, with Put back.
+- Right answer: the proposal is still there, as it is after a straight swipe. She only scrolled, and the formula is as it was.
+- What it did: the charts showed 3 → 3, and then Tune all said "That run was discarded, since the formula, the data or what's held out changed." It has to be run again.
+
+**4. The Data table's filter calls a search for "true" "Yes".**
+- Input: open a file with the header `search,title,grade,x` and the row `true,t6,1,1` among others. Press Query, beside the search box.
+- Right answer: it lists `true`, as the table does.
+- What it did: it lists "Yes". Choosing that does show the right rows.
+
+### For the owner to decide
+
+A slash separates a file's lines.
+
+1. **saturate can put the worst result first.** Reference says that it "climbs from 0 toward 1", but a feature such as net votes can be negative. With `search,title,grade,votes` / `q,liked,3,9000` / `q,hated,0,-600`, `saturate(votes, 500)` gives "hated" 6 and "liked" 0.9474, with no mark. Should a negative input be set aside, as it is for sqrt?
+2. **A chart shows a gain that comes only from setting a bad result aside.** Open `search,title,grade,x,y` / `p,a,3,1,0.1` / `p,b,0,2,0.9` / `q,a,3,1,0` / `q,b,0,0,0`, and scrub the 1 in `x + 0 * sqrt(1 - y)` to 0.5. The mean's chart shows +0.184, while Go to best offers to stay at 1. The page counts "1 of 4 set aside", but nothing by the charts says why the peak is passed over. Should they mark those values?
+3. **Two stray quotes can swallow rows without a word.** `search,title,grade,x` / `q,"Heroes,2,1` / `q,b,0,3` / `q,Monitor 27",1,4` opens as one result, and not three. That's valid CSV, but a title with a line break in it is more likely a slip. Should it warn?
+4. **"Hold out every third" releases what's held out when there are only two searches.** Hold out one of item 2's searches, and press it. None is then held out. Should it be disabled with fewer than three?
