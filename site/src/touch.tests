@@ -1,0 +1,92 @@
+// What a finger does, on a phone's screen. Points are in pixels from the window's top left corner.
+import test_tabs { BrowserTab, css, open_blank_tab }
+
+import ./rules/recipes
+import ./steps { tune }
+
+with test_tabs
+
+data Point { x: F64, y: F64 }
+
+const page = ".workpad"
+const three = ".term-0 .constant"
+const chart = ".lanes > :first-child svg"
+const slider = ".slider input"
+
+fn open_phone() -> BrowserTab {
+  tab = open_blank_tab()
+  tab.add_touch_screen()
+  tab.resize(390, 800)
+  tab.visit("/")
+  tab
+}
+
+fn scrolled(tab: BrowserTab) -> F64 { -tab.bounding_box(css(page)).y }
+
+// A point that's this share of the way along an element.
+fn point_in(tab: BrowserTab, selector: Str, along: F64 = 0.5) -> Point {
+  box = tab.bounding_box(css(selector))
+  Point { x: box.x + along * box.width, y: box.y + box.height / 2.0 }
+}
+
+fn scroll_to_height(tab: BrowserTab, selector: Str, y: F64) {
+  tab.scroll_by(css(page), 0.0, point_in(tab, selector).y - y)
+  expect (point_in(tab, selector).y - y).abs() <= 1.0
+}
+
+// The finger goes to each offset from where it came down. With none, that's a tap.
+fn touch(tab: BrowserTab, at: Point, offsets: [(F64, F64)]) {
+  tab.finger_down(css(page), at.x, at.y + scrolled(tab))
+  for (right, down) in offsets {
+    tab.finger_move(css(page), at.x + right, at.y + down + scrolled(tab))
+  }
+
+  tab.finger_up()
+}
+
+fn expect_scroll(tab: BrowserTab, from: Point, right: F64, down: F64) {
+  before = scrolled(tab)
+  touch(tab, from, [(right, down)])
+  expect scrolled(tab) != before
+}
+
+// The charts' heading, if they're open, and the mean.
+fn figures(tab: BrowserTab) -> List<Text> { tab.texts(css(".tuner h2")) + tab.texts(css(".mean")) }
+
+test "a swipe from a chart or the slider only scrolls, and a tap there sets the constant" {
+  set_time_limit(120s)
+  (place, heading) = each((chart, "3 → 9"), (slider, "3 → 9.5"))
+  tab = open_phone()
+  scroll_to_height(tab, three, 300.0)
+  tab.tap(css(three))
+  tab.tap("Go to best (0)")
+  for (right, down) in [(0.0, 150.0), (25.0, -120.0)] {
+    expect_scroll(tab, point_in(tab, place, along: 0.9), right, down)
+    expect figures(tab) == ["3 → 0", "0.878"] and tab.value(css(slider)) == "0"
+  }
+
+  touch(tab, point_in(tab, place, along: 0.9), [])
+  expect figures(tab) == [heading, "0.518"]
+  tab.tap("Undo")
+  expect tab.value("Formula") == recipes.starter and tab.is_disabled("Undo")
+}
+
+test "a slanted scroll from a constant keeps a proposal, and a sideways drag discards it" {
+  set_time_limit(120s)
+  tab = open_phone()
+  tab.tap("Tune all")
+  tune(tab)
+  expect tab.texts(css(".outlook b")) == ["0.654 → 0.974"]
+  scroll_to_height(tab, three, 300.0)
+  if each(true, false) {
+    expect_scroll(tab, point_in(tab, three), 25.0, -120.0)
+    expect figures(tab) == ["0.654"]
+    tab.tap("Apply")
+    expect figures(tab) == ["0.974"]
+  } else {
+    touch(tab, point_in(tab, three), [(60.0, 0.0)])
+    expect figures(tab) == ["3 → 4.5", "0.565"]
+    tab.tap("Keep")
+    expect tab.has_text(css(".news"), "That run was discarded")
+  }
+}
