@@ -1,4 +1,5 @@
 // What a finger does, on a phone's screen. Points are in pixels from the window's top left corner.
+import random
 import test_tabs { BrowserTab, css, open_blank_tab }
 
 import ./rules/recipes
@@ -89,4 +90,48 @@ test "a slanted scroll from a constant keeps a proposal, and a sideways drag dis
     tab.tap("Keep")
     expect tab.has_text(css(".news"), "That run was discarded")
   }
+}
+
+type Scene = holding | proposing
+
+fn Scene.set_in(self, tab: BrowserTab) {
+  tab.type("Formula", "2 * title_match + 1.5 * body_match")
+  match self {
+    :holding => tab.press_in(css(three), "left")
+    :proposing => {
+      tab.tap("Tune all")
+      tune(tab)
+    }
+  }
+}
+
+// All that the page says, its controls' states and what it has saved.
+fn everything(tab: BrowserTab) -> (Text, Text?) { (tab.screen(), tab.stored(:local, "workpad")) }
+
+// Whatever can be pressed or dragged, including any that's added later.
+const controls = ":is(button, input, textarea, [tabindex], .lane svg)"
+
+test "a swipe that scrolls changes nothing else, whichever control it begins on" {
+  set_time_limit(180s)
+  tab = open_phone()
+  each(Scene.all).set_in(tab)
+  before = everything(tab)
+  var rng = random.new(1), scrolls = 0
+  count = tab.bounding_boxes(css(controls)).size
+  for i in 0..count {
+    tab.scroll_by(css(page), 0.0, tab.bounding_boxes(css(controls))[i].y - 300.0)
+    box = tab.bounding_boxes(css(controls))[i]
+    from = Point { x: box.x + rng.float() * box.width, y: box.y + box.height / 2.0 }
+
+    // It wavers, and then goes up or down, at a slant of up to 40 degrees.
+    was_at = scrolled(tab)
+    down = if from.y < 60.0 or (from.y < 740.0 and rng.chance(0.5)) { 60.0 } else { -60.0 }
+    right = (if from.x < 195.0 { 50.0 } else { -50.0 }) * rng.float()
+    touch(tab, from, [(right / 5.0, 0.0), (right, down)])
+    if scrolled(tab) != was_at { scrolls += 1 }
+    expect everything(tab) == before
+  }
+
+  // The rest were already at the end of the page.
+  expect scrolls > count / 2
 }
