@@ -11,6 +11,7 @@ data Point { x: F64, y: F64 }
 
 const page = ".workpad"
 const three = ".term-0 .constant"
+const ninety = ".term-2 .part .part .constant"
 const chart = ".lanes > :first-child svg"
 const slider = ".slider input"
 
@@ -134,4 +135,24 @@ test "a swipe that scrolls changes nothing else, whichever control it begins on"
 
   // The rest were already at the end of the page.
   expect scrolls > count / 2
+}
+
+test "a tap on a constant where its charts will open only takes hold, and the next tap works" {
+  set_time_limit(120s)
+  (constant, heading, y) = each(
+    (three, "3 → 3", 540.0),
+    (three, "3 → 3", 560.0),
+    (three, "3 → 3", 650.0),
+    (three, "3 → 3", 700.0),
+    (ninety, "90 → 90", 540.0),
+    (ninety, "90 → 90", 575.0),
+  )
+  tab = open_phone()
+  scroll_to_height(tab, constant, y)
+  touch(tab, point_in(tab, constant), [])
+  expect figures(tab) == [heading, "0.654"] and tab.is_disabled("Undo")
+  expect tab.texts(css("[aria-selected=true] .query")) == ["sourdough starter"]
+
+  tab.tap(css(".tuner button", showing: "Go to best"))
+  expect figures(tab) != [heading, "0.654"] and tab.is_enabled("Undo")
 }
