@@ -156,3 +156,19 @@ test "a tap on a constant where its charts will open only takes hold, and the ne
   tab.tap(css(".tuner button", showing: "Go to best"))
   expect figures(tab) != [heading, "0.654"] and tab.is_enabled("Undo")
 }
+
+test "a tap on a constant does just what Enter on it does, wherever it is on the screen" {
+  set_time_limit(180s)
+  (tab, constant) = (open_phone(), each(three, ninety))
+  tab.press_in(css(constant), "enter")
+  expected = everything(tab)
+  for y in 400..760 by 20 {
+    tab.press("escape")
+    expect figures(tab) == ["0.654"]
+    scroll_to_height(tab, constant, F64(y))
+
+    // A finger is seldom quite still.
+    touch(tab, point_in(tab, constant), [(F64(y % 7), F64(y % 3))])
+    expect everything(tab) == expected
+  }
+}
