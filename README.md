@@ -15,6 +15,7 @@ It's a web page with no server, written in Stet. Stet's pages are experimental, 
 - **Click a result** to write its values above every part of the formula.
 - **Press Compare on another** to see which terms put one above the other, and which one feature would help the lower one most.
 - **Drag a boxed number,** or use the arrow keys on it. With Alt, Ctrl or Meta, they leave it alone. A chart for each search shows where it gains and where it suffers. Escape puts the number back. The range runs from zero to over twice the number, so keep it and take hold again to go further.
+- **On a touch screen,** tap a boxed number to take hold of it, or drag it sideways. A tap or a sideways drag on a chart or the slider sets it.
 - **Hold out searches** to check a gain on searches that tuning never saw. The rest are tuning searches, and the last of those can't be held out. Each kind then has its own mean, and its own chart while you scrub. Holding out or releasing a search ends a scrub, as Keep does.
 - **Tune all** sets each ticked constant, in written order, to what Go to best would offer. It repeats that until a round changes nothing, or five have run, and ends in a proposal to apply or discard, whose values are rounded to two significant digits where that does no harm. Any change to the formula, the data or what's held out ends a run and discards its proposal.
 - **Pin a baseline** to measure later changes in quality and in place against it. Each mean counts its searches that gain, suffer and stay the same, and names the one that suffers most. While the data lacks one of its features, it stays pinned, and no changes are shown.
@@ -87,6 +88,9 @@ Doing no harm comes before rounding. If the rounded formula would have a lower t
 **No value is silently rounded to zero.** Where a step's own answer, or a file's cell, isn't zero but rounds to 0, however tiny it is, its part shows ≈0, and the next step uses 0. A true zero shows 0, and so does a part that's zero only because an input is 0 or ≈0. A line under the term, such as "Rounds to 0 for 23 results", counts the scored results, in all searches, that have a ≈0 there that isn't struck out. Every term keeps room for that line, so it never moves a constant. Data shows such a cell as ≈0, and Reference counts them for each feature. Other rounding isn't marked, though it can be large for a small value: `1/15000` is 0.0001.
 - Proved: no operator or function answers a plain 0 where its true answer isn't zero, or ≈0 where it is. The proof leaves out `0 ^ 0`, which is 1 (`arithmetic.stet`). After a ≈0, the next step gets 0 (`meaning.stet`).
 - Only tested: telling a tiny cell from a zero, writing ≈0 above the right parts, the counts, and that the line moves nothing.
+
+**One touch does one thing, and scrolling never changes your work.** A finger changes nothing until it has lifted, as a tap, or gone over 16 pixels, more across than up or down, as a drag. A swipe that scrolls leaves the formula, Undo, the constant that you hold, and any run or proposal as they were. A tap on a constant only takes hold of it.
+- Only tested, with Chromium's emulated touch: a swipe from each control leaves all that the page says and saves as it was, and a tap on a constant does what Enter does, wherever its charts open (`touch.tests`).
 
 To test what the page draws, random formulas are compared with a plain model (`model.tests`): thousands from their text to each part's label, and 48 on the page itself, with their values, marks, scores and order. More page tests read back the explanations, bars and charts, and compare them with figures that were worked out separately.
 

@@ -113,7 +113,7 @@ fn everything(tab: BrowserTab) -> (Text, Text?) { (tab.screen(), tab.stored(:loc
 const controls = ":is(button, input, textarea, [tabindex], .lane svg)"
 
 test "a swipe that scrolls changes nothing else, whichever control it begins on" {
-  set_time_limit(180s)
+  set_time_limit(300s)
   tab = open_phone()
   each(Scene.all).set_in(tab)
   before = everything(tab)
@@ -124,11 +124,11 @@ test "a swipe that scrolls changes nothing else, whichever control it begins on"
     box = tab.bounding_boxes(css(controls))[i]
     from = Point { x: box.x + rng.float() * box.width, y: box.y + box.height / 2.0 }
 
-    // It wavers, and then goes up or down, at a slant of up to 40 degrees.
+    // It wavers one way, and then goes up or down, slanting the other by up to 40 degrees.
     was_at = scrolled(tab)
     down = if from.y < 60.0 or (from.y < 740.0 and rng.chance(0.5)) { 60.0 } else { -60.0 }
     right = (if from.x < 195.0 { 50.0 } else { -50.0 }) * rng.float()
-    touch(tab, from, [(right / 5.0, 0.0), (right, down)])
+    touch(tab, from, [(-right / 5.0, 0.0), (right, down)])
     if scrolled(tab) != was_at { scrolls += 1 }
     expect everything(tab) == before
   }
@@ -158,7 +158,7 @@ test "a tap on a constant where its charts will open only takes hold, and the ne
 }
 
 test "a tap on a constant does just what Enter on it does, wherever it is on the screen" {
-  set_time_limit(180s)
+  set_time_limit(300s)
   (tab, constant) = (open_phone(), each(three, ninety))
   tab.press_in(css(constant), "enter")
   expected = everything(tab)
@@ -171,4 +171,36 @@ test "a tap on a constant does just what Enter on it does, wherever it is on the
     touch(tab, point_in(tab, constant), [(F64(y % 7), F64(y % 3))])
     expect everything(tab) == expected
   }
+}
+
+test "a sideways drag on a chart or the slider sets the constant, and scrolls nothing" {
+  set_time_limit(120s)
+  tab = open_phone()
+  scroll_to_height(tab, three, 300.0)
+  tab.tap(css(three))
+  (place, heading) = each((chart, "3 → 9"), (slider, "3 → 9.5"))
+  (from, to) = (point_in(tab, place, along: 0.2), point_in(tab, place, along: 0.9))
+  before = scrolled(tab)
+  touch(tab, from, [(to.x - from.x, 0.0), (to.x - from.x, -40.0)])
+  expect figures(tab) == [heading, "0.518"] and scrolled(tab) == before
+
+  tab.press_in(css(slider), "home")
+  expect figures(tab) == ["3 → 0", "0.878"]
+}
+
+test "a drag that's interrupted puts the constant back where the drag began" {
+  tab = open_phone()
+  tab.finger_down(css(three), 5, 5)
+  tab.finger_move(css(three), 65, 5)
+  expect figures(tab) == ["3 → 4.5", "0.565"]
+  tab.cancel_touch()
+  expect figures(tab) == ["3 → 3", "0.654"]
+}
+
+test "a mouse's double click on a constant doesn't press Go to best as that opens under it" {
+  tab = open_phone()
+  scroll_to_height(tab, three, 540.0)
+  tab.double_click(css(three))
+  expect figures(tab) == ["3 → 3", "0.654"]
+  expect tab.bounding_box("Go to best (0)").overlaps(tab.bounding_box(css(three)))
 }

@@ -2,30 +2,37 @@
 import ../rules/dial { Stop }
 import ../rules/number { Value }
 import ../state/scrub
+import ./gesture { Gesture }
 
 const pixels_per_stop = 4.0
 
-data Grip { pointer: Int, x: F64, stop: Stop }
-
 pub view Constant(part: Size, amount: Value) {
-  var grip: Grip? = none
+  var gesture = Gesture()
+  var first_stop: Stop = 0
   live is_open = scrub.current?.part == part
 
-  fn grab(event: PointerEvent) {
-    if event.button != 0 { return }
+  fn take_hold() {
     scrub.open(part)
-    @grip = Grip { pointer: event.id, x: event.client_x, stop: scrub.stop }
+    @first_stop = scrub.stop
   }
 
-  fn drag(pointer: Int, x: F64) {
-    if @is_open and @grip is some(grip) and grip.pointer == pointer {
-      scrub.move_to(F64(grip.stop) + (x - grip.x) / pixels_per_stop)
+  fn grab(event: PointerEvent) {
+    @gesture.press(event)
+    if @gesture.is_drag() { take_hold() }
+  }
+
+  fn drag(event: PointerEvent) {
+    was_drag = @gesture.is_drag()
+    @gesture.follow(event)
+    if @gesture.is_drag() and not was_drag { take_hold() }
+    if @is_open and @gesture.is_drag_by(event.id) {
+      scrub.move_to(F64(@first_stop) + (event.client_x - @gesture.start_x) / pixels_per_stop)
     }
   }
 
   fn cancel_drag() {
-    if @grip is some(grip) { drag(grip.pointer, grip.x) }
-    @grip = none
+    if @is_open and @gesture.is_drag() { scrub.move_to(F64(@first_stop)) }
+    @gesture.cancel()
   }
 
   fn press(event: KeyEvent) {
@@ -53,9 +60,10 @@ pub view Constant(part: Size, amount: Value) {
     aria-valuenow={F64(amount)}
     aria-disabled={not scrub.is_allowed}
     on.pointerdown={grab(event)}
-    on.pointermove={drag(event.id, event.client_x)}
-    on.pointerup={@grip = none}
+    on.pointermove={drag(event)}
+    on.pointerup={@gesture.lift()}
     on.pointercancel={cancel_drag()}
+    on.click={if @gesture.end_as_tap() { take_hold() }}
     on.keydown={press(event)}
   >
     {number.plain(amount)}

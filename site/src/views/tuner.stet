@@ -7,6 +7,7 @@ import ../state/pad
 import ../state/scrub
 import ./change { Change }
 import ./constant { is_shortcut_arrow }
+import ./gesture { Gesture }
 import ./holding_out { HeldOutMark }
 import ./means
 
@@ -24,10 +25,16 @@ view Sweep(turning: Dial) {
     least: 0.01,
   )
 
+  // This button can open under the pointer. A second tap there works at once, but the rest of a
+  // mouse's double click is still meant for the constant.
+  fn go_to_best(event: PointerEvent) {
+    if event.touch or event.pen or event.click_count < 2 { scrub.move_to(F64(@best)) }
+  }
+
   <section class="tuner dock" aria-label="Scrubbing">
     <header>
       <Heading turning={turning}/>
-      <button class="small" on.click={scrub.move_to(F64(@best))}>
+      <button class="small" data-allow-double-press="" on.click={go_to_best(event)}>
         "Go to best ({number.plain(turning.value_at(@best))})"
       </button>
       <button class="small" on.click={scrub.put_back()}>"Put back"</button>
@@ -77,8 +84,27 @@ view Heading(turning: Dial) {
   </hgroup>
 }
 
+// The browser moves a slider as soon as a finger comes down on it, so this turns that down until
+// the touch proves to be a tap or a drag.
 view Slider(turning: Dial) {
-  <div class="slider">
+  var gesture = Gesture()
+  var under_finger: Int? = none  // It's none while no finger is down.
+
+  fn slide(stop: Int) {
+    if @under_finger is none or @gesture.is_drag() {
+      scrub.move_to(F64(stop))
+    } else {
+      @under_finger = stop
+    }
+  }
+
+  // A slider gets no click from a tap.
+  fn end_touch() {
+    stop = @under_finger.take() else return
+    if @gesture.end_as_tap() { scrub.move_to(F64(stop)) }
+  }
+
+  <div class="slider" on.pointermove={@gesture.follow(event)}>
     <span>"0"</span>
     <input
       type="range"
@@ -87,7 +113,13 @@ view Slider(turning: Dial) {
       aria-label="Value of the constant"
       aria-valuetext={number.plain(turning.value_at(scrub.stop))}
       value={scrub.stop}
-      on.input={scrub.move_to(F64(value))}
+      on.input={slide(value)}
+      on.pointerdown={@gesture.press(event)}
+      on.pointerup={@gesture.lift()}
+      on.pointercancel={@gesture.cancel()}
+      on.touchstart={@under_finger = scrub.stop}
+      on.touchend={end_touch()}
+      on.touchcancel={end_touch()}
       on.keydown={if is_shortcut_arrow(event) { event.prevent_default() }}
     />
     <span>{number.plain(turning.value_at(last_stop))}</span>
@@ -96,13 +128,21 @@ view Slider(turning: Dial) {
 
 // One search's quality at every stop, drawn against its quality at the start.
 view Lane(qualities: List<Quality>, start: Size, tallest: Quality, children: view()) {
-  var is_held = false
+  var gesture = Gesture()
+  var pressed_at = 0.0  // A click's own position is rounded to a pixel.
   live changes = qualities.map(it => it - qualities[start])
   live gains = outline(@changes.map(it => max(it, 0)), tallest)
   live losses = outline(@changes.map(it => min(it, 0)), tallest)
 
+  fn press(event: PointerEvent) {
+    @gesture.press(event)
+    @pressed_at = position_of(event)
+    follow(event)
+  }
+
   fn follow(event: PointerEvent) {
-    if @is_held { scrub.move_to(event.x / event.width * F64(last_stop)) }
+    @gesture.follow(event)
+    if @gesture.is_drag_by(event.id) { scrub.move_to(position_of(event)) }
   }
 
   <div class="lane">
@@ -110,14 +150,13 @@ view Lane(qualities: List<Quality>, start: Size, tallest: Quality, children: vie
     <svg
       viewBox="0 -100 {last_stop} 200"
       preserveAspectRatio="none"
+      role="presentation"
       aria-hidden="true"
-      on.pointerdown={
-        @is_held = event.button == 0
-        follow(event)
-      }
+      on.pointerdown={press(event)}
       on.pointermove={follow(event)}
-      on.pointerup={@is_held = false}
-      on.pointercancel={@is_held = false}
+      on.pointerup={@gesture.lift()}
+      on.pointercancel={@gesture.cancel()}
+      on.click={if @gesture.end_as_tap() { scrub.move_to(@pressed_at) }}
     >
       <path class="axes" d="M0 0H{last_stop}M{start} -100V100"/>
       <polygon class="gain" points={@gains}/>
@@ -128,6 +167,8 @@ view Lane(qualities: List<Quality>, start: Size, tallest: Quality, children: vie
     <Change by={@changes[scrub.stop]}/>
   </div>
 }
+
+fn position_of(event: PointerEvent) -> F64 { event.x / event.width * F64(last_stop) }
 
 // The scale that some lanes share, from their figures at each stop. It leaves out zero, where a
 // half-life or a divisor sets every result aside, and would flatten all the rest.
