@@ -90,7 +90,7 @@ Doing no harm comes before rounding. If the rounded formula would have a lower t
 - Only tested: telling a tiny cell from a zero, writing ≈0 above the right parts, the counts, and that the line moves nothing.
 
 **One touch does one thing, and scrolling never changes your work.** A finger changes nothing until it has lifted, as a tap, or gone over 16 pixels, more across than up or down, as a drag. A swipe that scrolls leaves the formula, Undo, the constant that you hold, and any run or proposal as they were. A tap on a constant only takes hold of it.
-- Only tested, with Chromium's emulated touch: a swipe from each control leaves all that the page says and saves as it was, and a tap on a constant does what Enter does, wherever its charts open (`touch.tests`).
+- Only tested, with Chromium's emulated touch: a swipe from each control leaves all that the page says and saves as it was, and a tap on a constant does what Enter does, wherever its charts open (`touch.tests`). `site/test/glide.mjs` checks that a finger which stops the page's glide, on a chart or the slider, changes nothing.
 
 To test what the page draws, random formulas are compared with a plain model (`model.tests`): thousands from their text to each part's label, and 48 on the page itself, with their values, marks, scores and order. More page tests read back the explanations, bars and charts, and compare them with figures that were worked out separately.
 

@@ -1,4 +1,6 @@
 // Shows which searches gain or suffer at each value of the constant that's being scrubbed.
+import browser
+
 import ../rules/dial { Dial, last_stop }
 import ../rules/number
 import ../rules/quality { Quality }
@@ -98,7 +100,13 @@ view Slider(turning: Dial) {
     }
   }
 
-  // A slider gets no click from a tap.
+  // A slider gets no click to say that a touch was a tap. One that only stops the page's glide is
+  // known instead by a start that can't be canceled.
+  fn begin_touch(event: BasicEvent) {
+    @under_finger = scrub.stop
+    if browser.event_of(event.handle)?.cancelable == false { @gesture.cancel() }
+  }
+
   fn end_touch() {
     stop = @under_finger.take() else return
     if @gesture.end_as_tap() { scrub.move_to(F64(stop)) }
@@ -117,7 +125,7 @@ view Slider(turning: Dial) {
       on.pointerdown={@gesture.press(event)}
       on.pointerup={@gesture.lift()}
       on.pointercancel={@gesture.cancel()}
-      on.touchstart={@under_finger = scrub.stop}
+      on.touchstart={begin_touch(event)}
       on.touchend={end_touch()}
       on.touchcancel={end_touch()}
       on.keydown={if is_shortcut_arrow(event) { event.prevent_default() }}
