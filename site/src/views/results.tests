@@ -1,5 +1,5 @@
 // The figures in the page's tests were worked out from sample.csv by a separate program.
-import test_tabs { css, open_tab }
+import test_tabs { BrowserTab, css, open_tab }
 
 import ../steps { open_csv }
 
@@ -128,4 +128,43 @@ test "a long list, whose rows are laid out one by one, still draws every bar to 
   tab.type("Formula", "x")
   expect tab.bounding_box(css(".long > :nth-child(1) .bar")).width
     == tab.bounding_box(css(".long > :nth-child(2) .bar")).width
+}
+
+fn with_votes(formula: Str, more_rows: Str = "") -> BrowserTab {
+  tab = open_tab("/")
+  open_csv(
+    tab,
+    "search,title,grade,votes\nq,liked,3,9000\nq,hated,0,-600\nq,meh,1,-1\nq,new,2,0{more_rows}",
+  )
+  tab.click("Close")
+  tab.type("Formula", formula)
+  tab
+}
+
+test "saturate sets a negative number aside, with its term marked, and ?? doesn't hide that" {
+  formula = each("saturate(votes, 500)", "saturate(votes, 500) ?? 0")
+  tab = with_votes(formula)
+  expect tab.texts(css(".results :is(.title, .score)")) == ["liked", "0.9474", "new", "0.0000"]
+  expect tab.texts(css(".mean, .set-aside .title")) == ["0.947", "hated", "meh"]
+  expect tab.texts(css(".why"))
+    == List.filled(2, "{formula} fails, since saturate needs a number that isn't negative.")
+
+  tab.click("hated")
+  expect tab.texts(css(".failing .origin")) == ["undefined"]
+}
+
+test "max keeps the results that saturate would set aside" {
+  tab = with_votes("saturate(max(votes, 0), 500)")
+  expect tab.texts(css(".score")) == ["0.9474", "0.0000", "0.0000", "0.0000"]
+  expect tab.count(css(".tie")) == 3 and tab.texts(css(".mean")) == ["0.967"]
+}
+
+test "a bad halfway point is the reason, even for a negative number" {
+  expect with_votes("saturate(votes, 0)").texts(css(".why"))
+    == List.filled(4, Text("saturate(votes, 0) fails, since the halfway point has to be above 0."))
+}
+
+test "saturate gives 0 for a ≈0, even one that was negative" {
+  tab = with_votes("saturate(votes, 500)", "\nq,faint,0,-0.00001")
+  expect tab.texts(css(".results > :last-child :is(.title, .score)")) == ["faint", "0.0000"]
 }
