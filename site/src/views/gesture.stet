@@ -9,7 +9,9 @@ type Phase = over | undecided | dragging | lifted
 
 pub type Gesture { phase: Phase, pointer: Int, pub readonly start_x: F64, start_y: F64 }
 
-pub fn Gesture.new() -> Gesture { Gesture { phase: :over, pointer: 0, start_x: 0.0, start_y: 0.0 } }
+pub fn Gesture.new() -> Gesture {
+  Gesture { phase: :over, pointer: 0, start_x: 0.0, start_y: 0.0 }
+}
 
 // A mouse doesn't scroll by dragging, so its drag begins at once.
 pub fn Gesture.press(edit self, event: PointerEvent) {
@@ -29,11 +31,14 @@ pub fn Gesture.follow(edit self, event: PointerEvent) {
   @phase = if across.abs() > down.abs() { :dragging } else { :over }
 }
 
-pub fn Gesture.lift(edit self) { @phase = if @phase == :undecided { :lifted } else { :over } }
+pub fn Gesture.lift(edit self) {
+  @phase = if @phase == :undecided { :lifted } else { :over }
+}
+
 pub fn Gesture.cancel(edit self) { @phase = :over }
 
-// Ends it, and says whether it was a tap. Ask at the click, which is the last that's heard of a tap.
-// Whatever opened under the finger any sooner would get that click.
+// Ends it, and says whether it was a tap. Ask at the click, which is the last that's heard of a
+// tap. Whatever opened under the finger any sooner would get that click.
 pub fn Gesture.end_as_tap(edit self) -> Bool { replace(edit @phase, :over) == :lifted }
 
 pub fn Gesture.is_drag(self) -> Bool { @phase == :dragging }
