@@ -92,6 +92,24 @@ pub fn Binary.apply(self, x: Value, y: Value) -> Answer {
   }
 }
 
+// Wherever saturate has answers, they're from 0 to 1, and less of a feature never earns more.
+pub proof fn saturate_climbs(less: Value, more: Value, halfway: Value) {
+  require less <= more
+  claim if Binary.saturate.apply(less, halfway).used() is some(low)
+      and Binary.saturate.apply(more, halfway).used() is some(high) {
+    0 <= low <= high <= 1
+  }
+}
+
+// What the next step gets.
+spec fn Answer.used(self) -> Value? {
+  match self {
+    :value(value) => value
+    :tiny => 0
+    :undefined(_) => none
+  }
+}
+
 pub fn Binary.is_comparison(self) -> Bool {
   self is :below | :at_most | :above | :at_least | :equal | :unequal
 }
