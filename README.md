@@ -79,6 +79,7 @@ Doing no harm comes before rounding. If the rounded formula would have a lower t
 **The breakdown reproduces the score.** Every step is rounded to four decimal places, and the value that's shown is the one that the next step uses. So `1/3 + 1/3 + 1/3` is 0.9999.
 - Proved: each part's value follows from the values under it, including for `??`, `has` and conditions. That rule is written in `meaning.stet`, apart from the code that follows it.
 - Proved: `+`, `-`, `*`, `/`, `not`, comparisons, min (and so cap), max, abs and saturate give the right answer to four places, and fail only when they should (`arithmetic.stet`).
+- Proved: saturate refuses a negative number, as bad arithmetic, unless the halfway point is bad too, which is then the reason. Its answers are from 0 to 1, and a lower number never gets a higher one (`arithmetic.stet`, `operators.stet`).
 - Proved: the terms' shares add up to the score exactly, and that's the score by which the result is ranked (`score.stet`, `ranking.stet`).
 - Proved: the differences between two results' terms add up to the gap between their scores (`gap.stet`).
 - Proved: in "With A's clicks, B would score 7.1963", that score is right, and is more than B has now. No other feature of A's would do more for B, and nor would going without one that A lacks (`what_if.stet`).

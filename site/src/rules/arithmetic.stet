@@ -32,6 +32,7 @@ pub spec fn is_right_for_two(answer: Answer, operator: Binary, left: Value, righ
     :power => is_from_a_float(answer, x == 0) or answer == :undefined(:bad_root)
     :decay | :gauss | :saturate if y <= 0 => answer == :undefined(:bad_scale)
     :decay | :gauss => is_from_a_float(answer, false)
+    :saturate if x < 0 => answer == :undefined(:bad_saturation)
     :saturate => is_ratio(answer, x * one, x + y)
     :below => says(answer, x < y)
     :at_most => says(answer, x <= y)

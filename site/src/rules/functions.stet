@@ -7,7 +7,7 @@ pub table Function | example: Str                    | meaning: Str {
   max              | "max(title_match, 0.2)"         | "The larger of two numbers."
   decay            | "decay(age_days, 30)"           | "Starts at 1, and halves every 30."
   gauss            | "gauss(age_days, 30)"           | "Stays near 1 at first, is a half at 30, and then falls fast."
-  saturate         | "saturate(clicks, 500)"         | "Climbs from 0 toward 1, and is a half at 500."
+  saturate         | "saturate(clicks, 500)"         | "Climbs from 0 toward 1, and is a half at 500. A negative number sets its result aside, and max(votes, 0) keeps such results."
   log              | "log(1 + clicks)"               | "The logarithm to base 10."
   ln               | "ln(1 + clicks)"                | "The natural logarithm."
   sqrt             | "sqrt(clicks)"                  | "The square root."

@@ -30,6 +30,7 @@ pub type Reason =
   | bad_logarithm
   | bad_root
   | bad_scale
+  | bad_saturation
   | too_large
 
 pub fn Reason.describe(self) -> Text {
@@ -39,6 +40,7 @@ pub fn Reason.describe(self) -> Text {
     :bad_logarithm => "a logarithm needs a number above 0"
     :bad_root => "it takes a root of a negative number"
     :bad_scale => "the halfway point has to be above 0"
+    :bad_saturation => "saturate needs a number that isn't negative"
     :too_large => "a value is beyond 100 billion"
   }
 }
@@ -82,6 +84,7 @@ pub fn Binary.apply(self, x: Value, y: Value) -> Answer {
     :decay | :gauss | :saturate if y <= 0 => :undefined(:bad_scale)
     :decay => rounded((-F64(x) / F64(y)).exp2())
     :gauss => rounded((-(F64(x) / F64(y)).powi(2)).exp2())
+    :saturate if x < 0 => :undefined(:bad_saturation)
     :saturate => quotient(x, x + y)
     :below => :value(truth(x < y))
     :at_most => :value(truth(x <= y))

@@ -59,7 +59,8 @@ test "comparisons, below, at and above the boundary" {
 
 test "what has no answer says why" {
   expect Binary.divide.apply(0, 0) == :undefined(:division_by_zero)
-  expect Binary.saturate.apply(-5, 5) == :undefined(:division_by_zero)
+  expect Binary.saturate.apply(each(-0.0001, -5, -6), 5) == :undefined(:bad_saturation)
+  expect Binary.saturate.apply(-5, 0) == :undefined(:bad_scale)
   expect Binary.power.apply(0, -1) == :undefined(:division_by_zero)
   expect Binary.power.apply(-8, 0.5) == :undefined(:bad_root)
   expect Binary.power.apply(10, 400) == :undefined(:too_large)

@@ -55,3 +55,9 @@ test "the reference says that proposals are rounded, and when one isn't" {
   expect tab.count(css(".reference li"), showing: "rounded to two significant digits") == 1
   expect tab.count(css(".reference li"), showing: "keeps its extra digits") == 1
 }
+
+test "the reference says how to keep the results that saturate sets aside" {
+  tab = open_tab("/")
+  tab.click("Reference")
+  expect tab.count(css(".reference dd"), showing: "max(votes, 0) keeps such results") == 1
+}
