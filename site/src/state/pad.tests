@@ -148,3 +148,23 @@ test "each key for Undo and Redo takes one step, wherever the focus is" {
     expect tab.value("Formula") == written
   }
 }
+
+// The formula that the results are ranked by, without its operators.
+fn in_use(tab: BrowserTab) -> List<Text> {
+  tab.texts(css(".ledger :is(.constant, .feature .words)"))
+}
+
+test "the last formula that worked comes back after a look at a file that it doesn't fit" {
+  set_time_limit(120s)
+  (tab, broken) = (open_tab("/"), each("2 * body_match +", ""))
+  tab.type("Formula", "2 * body_match")
+  tab.type("Formula", broken)
+  Aside.open_file.do_in(tab)
+  expect in_use(tab) == ["bm25"] and tab.texts(css(".mean")) == ["0.710"]
+
+  if each(true, false) { tab.reload() }
+  Aside.back_to_sample.do_in(tab)
+  expect tab.value("Formula") == broken and tab.has_text(css("#mistake"), "Line 1")
+  expect in_use(tab) == ["2", "body_match"]
+  expect tab.texts(css(".mean, .overall .change")) == ["0.877", "+0.223"]
+}
