@@ -1,4 +1,5 @@
 import json
+import random
 import test_tabs { BrowserTab, css, open_tab, wait }
 import ../rules/recipes
 import ../steps { open_csv }
@@ -167,4 +168,57 @@ test "the last formula that worked comes back after a look at a file that it doe
   expect tab.value("Formula") == broken and tab.has_text(css("#mistake"), "Line 1")
   expect in_use(tab) == ["2", "body_match"]
   expect tab.texts(css(".mean, .overall .change")) == ["0.877", "+0.223"]
+}
+
+// Each file's features. The first stands in for a formula that doesn't fit.
+const feature_sets: List<List<Text>> = [["a"], ["b", "a"], ["c", "b"]]
+
+test "only a formula that works in the editor replaces the last one, whatever either tab does" {
+  set_time_limit(120s)
+  tabs = [open_tab("/"), open_tab("/")]
+  var rng = random.new(each(0..4))
+
+  // A formula here is a feature times a weight. `written` is the editor's, if it's well formed.
+  var features = dataset.sample().features
+  var worked: List<Text> = ["clicks", "1"], written: List<Text>? = worked
+  tabs[0].type("Formula", "clicks * 1")
+  for step in 0..30 {
+    tab = tabs[rng.below(2)]
+    match rng.below(8) {
+      0 | 1 => {
+        feature = ["a", "b", "c"][rng.below(3)]
+        tab.type("Formula", "{feature} * {step}")
+        written = [feature, "{step}"]
+      }
+      2 | 3 => {
+        tab.type("Formula", ["", "("][rng.below(2)])
+        written = none
+      }
+      4 => tab.reload()
+      else => {
+        features = feature_sets[rng.below(3)]
+        open_csv(tab, "search,title,grade,{features.join(",")}\nq,r,1{",1".repeat(features.size)}")
+        tab.click("Close")
+      }
+    }
+
+    if written is some(it) and features.has(it[0]) { worked = it }
+    expected = if features.has(worked[0]) { worked } else { features[..1] }
+    for it in tabs { expect in_use(it) == expected }
+  }
+}
+
+test "Undo and Redo bring back the last formula that worked, even under data that it doesn't fit" {
+  tab = open_tab("/")
+  tab.type("Formula", "2 * body_match +")
+  Aside.open_file.do_in(tab)
+  if each(false, true) {
+    for button in ["Undo", "Redo"] { tab.click(button) }
+  } else {
+    tab.type("Formula", "-bm25")
+    tab.click("Undo")
+  }
+
+  Aside.back_to_sample.do_in(tab)
+  expect tab.value("Formula") == "2 * body_match +" and in_use(tab) == ["2", "body_match"]
 }
