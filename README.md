@@ -93,6 +93,10 @@ Doing no harm comes before rounding. If the rounded formula would have a lower t
 **One touch does one thing, and scrolling never changes your work.** A finger changes nothing until it has lifted, as a tap, or gone over 16 pixels, more across than up or down, as a drag. A swipe that scrolls leaves the formula, Undo, the constant that you hold, and any run or proposal as they were. A tap on a constant only takes hold of it.
 - Only tested, with Chromium's emulated touch: a swipe from each control leaves all that the page says and saves as it was, and a tap on a constant does what Enter does, wherever its charts open (`touch.tests`). `site/test/glide.mjs` checks that a finger which stops the page's glide, on a chart or the slider, changes nothing.
 
+**A change of data never loses the last formula that worked.** While there's a mistake in the editor, and the data lacks one of that formula's features, the data's first feature stands in. The formula comes back as soon as the data has them all, even after a reload or in another tab. Only another formula that works in the editor replaces it, whether it was just typed or a change of data made it work. Undo and Redo take it back and forth along with the editor's text.
+- Proved: typing, and reading the editor's text against other data, keep the last working text unless the editor is left with no mistake (`draft.stet`).
+- Only tested, against a model in two tabs: that it's saved, and that it's used again once it fits.
+
 To test what the page draws, random formulas are compared with a plain model (`model.tests`): thousands from their text to each part's label, and 48 on the page itself, with their values, marks, scores and order. More page tests read back the explanations, bars and charts, and compare them with figures that were worked out separately.
 
 ## Choices and limits

@@ -136,7 +136,7 @@ pub fn end_step() {
 
 fn return_to_checkpoint() {
   begin_revision(@checkpoint.text)
-  @editor = draft.restore(@checkpoint.text, @checkpoint.formula.text, @data.features)
+  @editor = draft.restore(@checkpoint.text, @checkpoint.last_working, @data.features)
   save()
 }
 
@@ -158,7 +158,7 @@ fn save() { @saved.set(snapshot()) }
 fn snapshot() -> Saved {
   Saved {
     text: @editor.text,
-    last_working: @editor.formula.text,
+    last_working: @editor.last_working,
     baseline: @baseline_text,
     own_csv: @own_csv,
     held_out: @held_out,
