@@ -207,3 +207,38 @@ test "stopping a run, or discarding its proposal, leaves the formula and Undo as
   expect tab.value("Formula") == recipes.starter
   expect tab.is_disabled("Undo") and tab.is_enabled("Redo")
 }
+
+// Only a weight between 1.22 and 1.28 suits both searches.
+const narrow_gap = "search,title,grade,x,y\np,a,3,1,0\np,b,0,0,1.22\nq,c,3,0,1.28\nq,d,0,1,0"
+
+test "a constant keeps its extra digits if rounding would give up the whole gain" {
+  weight = each("1.2", "2")
+  tab = open_tab("/")
+  open_csv(tab, narrow_gap)
+  tab.click("Close")
+  tab.type("Formula", "{weight} * x + y")
+  tab.click("Tune all")
+  tune(tab)
+  expect proposed(tab) == ["{weight} → 1.25"]
+  expect outlook(tab) == ["Mean", "0.816 → 1.000", "+0.184", "1 gain, 0 suffer, 1 same"]
+
+  tab.click("Apply")
+  tune(tab)
+  expect tab.texts(css(".news p")) == ["There's nothing to change."] and not tab.is_visible("Apply")
+}
+
+test "a constant keeps its extra digits if one round value loses a score and the other the gain" {
+  tab = open_tab("/")
+  open_csv(
+    tab,
+    "search,title,grade,x,y,z\np,a,3,0,0.7,0.8\np,b,0,1,0,0.8\nh,c,3,1,0,1.23\nh,d,0,0,1,0",
+  )
+  tab.click("Close")
+  open_search(tab, "h")
+  tab.click("Hold out this search")
+  tab.type("Formula", "x * sqrt(2 - z) + y")
+  tab.click("Tune all")
+  tune(tab)
+  expect proposed(tab) == ["2 → 1.25"]
+  expect tab.texts(css(".outlook b")) == ["0.631 → 1.000", "0.631 → 0.631"]
+}
