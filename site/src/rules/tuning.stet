@@ -34,6 +34,8 @@ pub type Run {
   // It never lowers the tuning mean, and never costs a result its score in any search.
   claim @after.tuning_mean >= @before.tuning_mean
   claim @after.set_aside.size == @before.set_aside.size and @after.keeps_scores_of(@before)
+  // Whatever it proposes raises that mean.
+  claim @tuned == @original or @after.tuning_mean > @before.tuning_mean
   claim 1 <= @progress.round <= max_rounds and @progress.done <= @ticked.size
 
 // This says so of the results themselves, and not of the reports.
@@ -58,6 +60,12 @@ pub fn Run.may_gain_more(self) -> Bool { @is_finished() and @progress.has_round_
 
 pub fn Run.after_next_constant(self) -> Run {
   require not @is_finished()
+
+  // If the rounds have gained anything, so has the run.
+  claim if @after_go_to_best() returns unrounded
+      and unrounded.after.tuning_mean > @before.tuning_mean {
+    result.after.tuning_mean > @before.tuning_mean
+  }
 
   next = @after_go_to_best()
   if next.is_finished() { next.rounded() } else { next }
