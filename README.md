@@ -17,7 +17,7 @@ It's a web page with no server, written in Stet. Stet's pages are experimental, 
 - **Drag a boxed number,** or use the arrow keys on it. With Alt, Ctrl or Meta, they leave it alone. A chart for each search shows where it gains and where it suffers. Escape puts the number back. The range runs from zero to over twice the number, so keep it and take hold again to go further.
 - **On a touch screen,** tap a boxed number to take hold of it, or drag it sideways. A tap or a sideways drag on a chart or the slider sets it.
 - **Hold out searches** to check a gain on searches that tuning never saw. The rest are tuning searches, and the last of those can't be held out. Each kind then has its own mean, and its own chart while you scrub. Holding out or releasing a search ends a scrub, as Keep does.
-- **Tune all** sets each ticked constant, in written order, to what Go to best would offer. It repeats that until a round changes nothing, or five have run, and ends in a proposal to apply or discard, whose values are rounded to two significant digits where that does no harm. Any change to the formula, the data or what's held out ends a run and discards its proposal.
+- **Tune all** sets each ticked constant, in written order, to what Go to best would offer. It repeats that until a round changes nothing, or five have run, and ends in a proposal to apply or discard, whose values are rounded to two significant digits where that keeps a gain and every score. Any change to the formula, the data or what's held out ends a run and discards its proposal.
 - **Pin a baseline** to measure later changes in quality and in place against it. Each mean counts its searches that gain, suffer and stay the same, and names the one that suffers most. While the data lacks one of its features, it stays pinned, and no changes are shown.
 - **Open your own searches** from a CSV file, under Data.
 
@@ -50,13 +50,13 @@ Scoring a result is proved never to panic. The other proofs say that an answer i
 - Proved: each mean, and its counts of searches that gain, suffer and stay the same, come from its own searches alone. The search that's named is the one that suffers most, or the earliest of equals (`quality.stet`, `tally.stet`).
 - Only tested: that the buttons, a change of data, a reload and another tab leave the right searches held out, and marked so.
 
-**Tune all never lowers the tuning mean, and never costs a result its score in any search.**
-- Proved: both hold throughout the rounds, and for the rounded proposal, measured from the formula that it began with (`tuning.stet`).
-- Only tested: that it gains anything, that it stops after five rounds, and that its rounds end where pressing Go to best by hand would. `site/test/responsive.mjs` checks that with 500 results and the starting formula, the built page never stalls for a second.
+**Every proposal raises the tuning mean, and costs no result its score in any search.** There's nothing to change only when the rounds changed nothing.
+- Proved: once a run has changed the formula, the tuning mean is higher than it began, and no score is lost. That holds throughout the rounds, and for the rounded proposal. If the rounds gain, so does the rounded formula (`tuning.stet`).
+- Only tested: that a run which gains lists a constant to change, that it stops after five rounds, and that its rounds end where pressing Go to best by hand would. `site/test/responsive.mjs` checks that with 500 results and the starting formula, the built page never stalls for a second.
 
-**Proposals are rounded, and rounding touches only constants that the run changed.** After the rounds, each of those that has over two significant digits goes, in written order, to the round value just below or just above it, such as 130 or 140 for 134. It takes the one with the higher tuning mean, with the earlier roundings in place, then the nearer, and then the lower. That can give up some of the rounds' gain, or all of it.
+**Proposals are rounded, and rounding touches only constants that the run changed.** After the rounds, each of those that has over two significant digits goes, in written order, to the round value just below or just above it, such as 130 or 140 for 134. It takes the one with the higher tuning mean, with the earlier roundings in place, then the nearer, and then the lower. That can give up some of the rounds' gain, but never all of it.
 
-Doing no harm comes before rounding. If the rounded formula would have a lower tuning mean than the one that the run began with, or lose one of its scores, the rounding is done again, passing over each value that would. A constant with neither value left stays as the rounds left it.
+A gain matters more than round digits. If the rounded formula would have no higher a tuning mean than the one that the run began with, or would lose one of its scores, the rounding is done again, passing over each value that would. A constant with neither value left stays as the rounds left it.
 - Proved: it finds the closest round values below and above a constant, or none if that's already round (`round_values.stet`). Only a ticked constant that the rounds changed is picked to be rewritten (`tuning.stet`).
 - Only tested, against a model that rounds by hand: that every such constant is rounded, that it gets the better of its two values, and that rewriting it changes no other.
 - Checked at run time: that a constant isn't negative.
@@ -108,7 +108,7 @@ To test what the page draws, random formulas are compared with a plain model (`m
 - Opening other data keeps the held-out searches whose names it has, and forgets the others. If that would be all of its searches, none is kept.
 - Ticks last through this tab's tuning and scrubbing, and any other change to the formula's text resets them. That includes Undo, and scrubbing or tuning in another tab. They aren't saved, and are locked during a run.
 - Tune all gives up its place to the charts while you hold a constant, and closing it stops a run or discards its proposal. Pinning a baseline does neither.
-- Whether tuning again may gain more depends only on the fifth round, and not on rounding. If every constant rounds back, it just says that there's nothing to change.
+- Whether tuning again may gain more depends only on the fifth round, and not on rounding.
 - Tune all runs in a worker. With 500 results, the starting formula takes about 15 seconds, and the largest formula over a second for each constant in each round. Rounding adds at most a twenty-fifth of a round, and has no line of its own in the progress.
 - A failure in a branch that isn't taken does no harm. `??` stands in for a missing feature, and never for bad arithmetic. If an operator meets both, as in `(rating + 1/0) ?? 3`, the bad arithmetic counts, and the result is set aside.
 - A `^` can't follow a stand-in that begins with a minus. In place of `x ?? -1 ^ 2`, write `(x ?? -1) ^ 2` or `x ?? -(1 ^ 2)`. A saved formula like that opens as it was written, with the mistake shown. If it's the baseline, no changes are shown, and Back to baseline brings it into the editor to be mended.

@@ -115,10 +115,10 @@ spec fn Run.is_changed(self, part: Size) -> Bool {
 data Trial { formula: Formula, report: Report }
 
 // One rounding can make up for the harm of an earlier one, so no value is passed over unless the
-// formula would otherwise end up doing harm.
+// formula would otherwise end up gaining nothing, or losing a score.
 fn Run.rounded(self) -> Run {
   plain = @round_each(@changed_parts(), is_careful: false)
-  kept = if @is_harmless(plain.report) {
+  kept = if @is_worthwhile(plain.report) {
     plain
   } else {
     @round_each(@changed_parts(), is_careful: true)
@@ -127,14 +127,14 @@ fn Run.rounded(self) -> Run {
   Run { ..self, tuned: kept.formula, after: kept.report }
 }
 
-fn Run.is_harmless(self, report: Report) -> Bool {
-  report.tuning_mean >= @before.tuning_mean and report.keeps_scores_of(@before)
+fn Run.is_worthwhile(self, report: Report) -> Bool {
+  report.tuning_mean > @before.tuning_mean and report.keeps_scores_of(@before)
 }
 
 fn Run.round_each(self, parts: [Size], is_careful: Bool) -> Trial {
   proved require every part in parts { @is_changed(part) }
   claim is_report_on(result.report, result.formula, @data.searches)
-  claim if is_careful { @is_harmless(result.report) }
+  claim if is_careful and @is_worthwhile(@after) { @is_worthwhile(result.report) }
   claim trial_after(self, parts, is_careful) == some(result)
 
   var trial = Trial { formula: @tuned, report: @after }
@@ -159,8 +159,8 @@ fn Run.round_one(self, trial: Trial, part: Size, is_careful: Bool) -> Trial {
     (near, far)
   }
 
-  if not is_careful or @is_harmless(best.report) { return best }
-  if @is_harmless(other.report) { other } else { trial }
+  if not is_careful or @is_worthwhile(best.report) { return best }
+  if @is_worthwhile(other.report) { other } else { trial }
 }
 
 fn Run.trial_of(self, formula: Formula, part: Size, value: Value) -> Trial {

@@ -117,11 +117,18 @@ fn needing(over: [Number], under: [Number]) -> Dataset {
   data_of(rows)
 }
 
-test "rounding can give up the rounds' gain, and then the figures say so" {
-  data = needing(over: [1.22], under: [1.28])
+test "rounding can't give up all of the rounds' gain" {
+  run = tune_all("1 * x + y", needing(over: [1.22], under: [1.28]))
+  expect run.tuned.text == "1.25 * x + y"
+  expect (run.before.tuning_mean, run.after.tuning_mean) == (0.816, 1)
+}
+
+test "rounding can give up part of the rounds' gain, and then the figures say so" {
+  data = needing(over: [1.1, 1.22], under: [1.28])
   expect rounds_end_on("1 * x + y", data) == "1.25 * x + y"
   run = tune_all("1 * x + y", data)
-  expect run.tuned.text == "1.2 * x + y" and run.after == run.before
+  expect run.tuned.text == "1.2 * x + y"
+  expect (run.before.tuning_mean, run.after.tuning_mean) == (0.754, 0.877)
 }
 
 test "a constant isn't rounded if both values would leave the tuning mean lower than it began" {
@@ -197,6 +204,11 @@ fn does_harm(before: Formula, after: Formula, data: Dataset) -> Bool {
     })
 }
 
+fn falls_short(before: Formula, after: Formula, data: Dataset) -> Bool {
+  does_harm(before, after, data)
+    or Report(after, data.searches).tuning_mean == Report(before, data.searches).tuning_mean
+}
+
 // Every value with at most two significant digits.
 const round_numbers: List<Number> =
   List.filled_by(100 * 15, i => Number.units(i % 100 * 10.pow(i / 100)))
@@ -219,7 +231,7 @@ fn rounded_by_hand(original: Formula, tuned: Formula, data: Dataset, is_careful:
             data.features,
           )
         )
-        .filter(it => not (is_careful and does_harm(original, it, data)))
+        .filter(it => not (is_careful and falls_short(original, it, data)))
         .min_by(
           it => (
             -Report(it, data.searches).tuning_mean,
@@ -230,7 +242,7 @@ fn rounded_by_hand(original: Formula, tuned: Formula, data: Dataset, is_careful:
       else formula
   }
 
-  if does_harm(original, formula, data) {
+  if not is_careful and falls_short(original, formula, data) {
     rounded_by_hand(original, tuned, data, is_careful: true)
   } else {
     formula
@@ -317,5 +329,7 @@ test "rounding touches only what the rounds changed, and does no harm even where
   moved = after_rounds(formula, formula.constant_parts(), data).changed_parts()
   expect run.changed_parts().all(part => moved.has(part))
   expect not does_harm(formula, run.tuned, data)
+  expect run.changed_parts().is_empty() == moved.is_empty()
+  expect (run.after.tuning_mean > run.before.tuning_mean) != moved.is_empty()
   expect_same_as_by_hand(formula, formula.constant_parts(), data)
 }

@@ -23,7 +23,7 @@ proof fn rounding_ignores_held_out_grades(a: Run, b: Run) {
     each_is_rounded_alike(a, b, parts, false)
     each_is_rounded_alike(a, b, parts, true)
     (one, other) = (a.round_each(parts, false), b.round_each(parts, false))
-    harm_is_judged_alike(a, b, one.report, other.report)
+    worth_is_judged_alike(a, b, one.report, other.report)
   }
 }
 
@@ -72,21 +72,21 @@ proof fn is_tried_alike(a: Run, b: Run, formula: Formula, part: Size, value: Val
   require are_in_step(a, b), a.is_changed(part)
   claim if a.trial_of(formula, part, value) returns one
       and b.trial_of(formula, part, value) returns other {
-    are_alike(one, other) and a.is_harmless(one.report) == b.is_harmless(other.report)
+    are_alike(one, other) and a.is_worthwhile(one.report) == b.is_worthwhile(other.report)
   }
 
   if a.trial_of(formula, part, value) returns one
       and b.trial_of(formula, part, value) returns other {
     reports_agree(one.formula, a.data, b.data)
-    harm_is_judged_alike(a, b, one.report, other.report)
+    worth_is_judged_alike(a, b, one.report, other.report)
   }
 }
 
-proof fn harm_is_judged_alike(a: Run, b: Run, one: Report, other: Report) {
+proof fn worth_is_judged_alike(a: Run, b: Run, one: Report, other: Report) {
   require are_in_step(a, b),
     are_judged_alike(one, other),
     one.set_aside.size == a.before.set_aside.size
-  claim a.is_harmless(one) == b.is_harmless(other)
+  claim a.is_worthwhile(one) == b.is_worthwhile(other)
 
   reports_agree(a.original, a.data, b.data)
 }

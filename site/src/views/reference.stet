@@ -81,8 +81,9 @@ pub view Reference() {
           "of the rounded values."
         </li>
         <li>
-          "A proposal never lowers the tuning mean or costs a result its score. A constant keeps its "
-          "extra digits where rounding it either way would."
+          "Every proposal raises the tuning mean, and costs no result its score. Rounding may give up "
+          "part of the gain, but a constant keeps its extra digits where rounding it either way would "
+          "give up all of it, or lose a score."
         </li>
       </ul>
       <h3 class="caption">"Holding out"</h3>

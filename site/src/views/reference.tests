@@ -54,6 +54,7 @@ test "the reference says that proposals are rounded, and when one isn't" {
   tab.click("Reference")
   expect tab.count(css(".reference li"), showing: "rounded to two significant digits") == 1
   expect tab.count(css(".reference li"), showing: "keeps its extra digits") == 1
+  expect tab.count(css(".reference li"), showing: "Every proposal raises the tuning mean") == 1
 }
 
 test "the reference says how to keep the results that saturate sets aside" {

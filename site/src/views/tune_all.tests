@@ -94,7 +94,7 @@ test "a proposal is rounded, but Go to best isn't" {
   expect tab.is_visible("Go to best (1.25)")
 }
 
-test "a constant that rounds back isn't listed, and if it's the only one there's nothing to change" {
+test "a constant that rounds back isn't listed, if the rounded formula still gains" {
   tab = open_tab("/")
   open_csv(tab, two_gaps)
   tab.click("Close")
@@ -102,15 +102,9 @@ test "a constant that rounds back isn't listed, and if it's the only one there's
   tab.click("Tune all")
   tune(tab)
   expect proposed(tab) == ["1 → 2.1"] and tab.is_visible("It proposes to change 1 constant.")
+  expect tab.texts(css(".outlook b")) == ["0.631 → 1.000"]
   tab.click("Apply")
   expect tab.value("Formula") == "1.20 * x + y + 2.1 * z"
-
-  // Only 1.25 suits both searches, and 1.3 is no better than 1.2.
-  open_csv(tab, "search,title,grade,x,y\np,a,3,1,0\np,b,0,0,1.22\nq,c,0,1,0\nq,d,3,0,1.28")
-  tab.click("Close")
-  tab.type("Formula", "1.20 * x + y")
-  tune(tab)
-  expect tab.texts(css(".news p")) == ["There's nothing to change."] and not tab.is_visible("Apply")
 }
 
 test "a fall that only rounding brings is counted and warned of" {
