@@ -91,7 +91,7 @@ A gain matters more than round digits. If the rounded formula would have no high
 - Only tested: telling a tiny cell from a zero, writing ≈0 above the right parts, the counts, and that the line moves nothing.
 
 **One touch does one thing, and scrolling never changes your work.** A finger changes nothing until it has lifted, as a tap, or gone over 16 pixels, more across than up or down, as a drag. A swipe that scrolls leaves the formula, Undo, the constant that you hold, and any run or proposal as they were. A tap on a constant only takes hold of it.
-- Only tested, with Chromium's emulated touch: a swipe from each control leaves all that the page says and saves as it was, and a tap on a constant does what Enter does, wherever its charts open (`touch.tests`). `site/test/glide.mjs` checks that a finger which stops the page's glide, on a chart or the slider, changes nothing.
+- Only tested, with Chromium's emulated touch: a swipe from each control, outside the menus and sheets, leaves all that the page says and saves as it was, and a tap on a constant does what Enter does, wherever its charts open (`touch.tests`). `site/test/glide.mjs` checks that a finger which stops the page's glide, on a chart or the slider, changes nothing.
 
 **A change of data never loses the last formula that worked.** While there's a mistake in the editor, and the data lacks one of that formula's features, the data's first feature stands in. The formula comes back as soon as the data has them all, even after a reload or in another tab. Only another formula that works in the editor replaces it, whether it was just typed or a change of data made it work. Undo and Redo take it back and forth along with the editor's text.
 - Proved: typing, and reading the editor's text against other data, keep the last working text unless the editor is left with no mistake (`draft.stet`).
@@ -114,6 +114,7 @@ To test what the page draws, random formulas are compared with a plain model (`m
 - A `^` can't follow a stand-in that begins with a minus. In place of `x ?? -1 ^ 2`, write `(x ?? -1) ^ 2` or `x ?? -(1 ^ 2)`. A saved formula like that opens as it was written, with the mistake shown. If it's the baseline, no changes are shown, and Back to baseline brings it into the editor to be mended.
 - The minus of a stand-in covers any `??` after it, so `x ?? -y ?? 3` is `x ?? -(y ?? 3)`.
 - "Use the median" works on the rounded values, so the median of tiny cells can be 0.
+- If a constant's charts open under your finger, a second tap there within half a second is ignored, except on Go to best, which works at once.
 - On a phone, the results are above the breakdown, so a drag that sets results aside can move the constant that you're dragging.
 - There's one baseline, which pinning replaces, and no list of earlier formulas. One that you've replaced is only in Undo.
 - A value can be up to 100 billion, and a formula can have 400 parts, nested 40 deep, where each operator in a chain within a term adds a level. A file can have 500 results and 250 kB. With the largest formula and file together, taking hold of a constant stalls the tests' browser for about ten seconds.
