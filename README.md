@@ -117,6 +117,13 @@ To test what the page draws, random formulas are compared with a plain model (`m
 - If a constant's charts open under your finger, a second tap there within half a second is ignored, except on Go to best, which works at once.
 - On a phone, the results are above the breakdown, so a drag that sets results aside can move the constant that you're dragging.
 - There's one baseline, which pinning replaces, and no list of earlier formulas. One that you've replaced is only in Undo.
+- A column that's hidden in Data stays hidden, by its position, if a file is opened before Data is closed.
+- Data's filter calls a search for "true" "Yes".
+- With only two searches, "Hold out every third" releases what's held out.
+- Two stray quotes in a file make one title of the rows between them.
+- A scrub in another tab empties Undo, even if it's put back.
+- Tune all can propose a stand-in that no result could have, such as a rating of 6.6.
+- A chart doesn't mark a gain that comes from setting a result aside.
 - A value can be up to 100 billion, and a formula can have 400 parts, nested 40 deep, where each operator in a chain within a term adds a level. A file can have 500 results and 250 kB. With the largest formula and file together, taking hold of a constant stalls the tests' browser for about ten seconds.
 
 ## The code
