@@ -188,6 +188,20 @@ test "a sideways drag on a chart or the slider sets the constant, and scrolls no
   expect figures(tab) == ["3 → 0", "0.878"]
 }
 
+test "while the editor has a mistake, neither a tap nor a drag takes hold of a constant" {
+  tab = open_phone()
+  tab.type("Formula", "2 * body_match +")
+  tab.scroll_by(css(page), 0.0, 800.0)
+  offsets: List<(F64, F64)> = if each(false, true) { [(60.0, 0.0)] } else { [] }
+  touch(tab, point_in(tab, ".constant"), offsets)
+  expect figures(tab) == ["0.877"] and tab.value("Formula") == "2 * body_match +"
+
+  tab.type("Formula", "2 * body_match")
+  tab.scroll_by(css(page), 0.0, 800.0)
+  touch(tab, point_in(tab, ".constant"), offsets)
+  expect tab.count(css(".tuner")) == 1
+}
+
 test "a drag that's interrupted puts the constant back where the drag began" {
   tab = open_phone()
   tab.finger_down(css(three), 5, 5)

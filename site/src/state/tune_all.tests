@@ -80,6 +80,14 @@ test "another tab's change ends a run or discards its proposal, though its pinni
   expect tab.is_checked(css(first_tick)) == act.resets_ticks
 }
 
+test "a scrub in another tab resets the ticks, and empties Undo" {
+  (tab, other) = (prepared_tab(), open_tab("/"))
+  expect tab.count(css(".ticks input:checked")) == 1 and tab.is_enabled("Undo")
+  other.press_in(css(".term-0 .constant"), "right")
+  expect tab.value("Formula") == "2.05 * title_match + 1 * body_match"
+  expect tab.count(css(".ticks input:checked")) == 2 and tab.is_disabled("Undo")
+}
+
 test "a run that's started over owes nothing to the one before" {
   tab = prepared_tab()
   tab.click("Start")

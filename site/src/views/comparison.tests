@@ -123,3 +123,22 @@ test "a penalty is quoted with its minus sign" {
   tab.type("Formula", "title_match - 2 * spam")
   expect tab.has_text(css(".explanation"), "It gains most, 1.06, from - 2 * spam.")
 }
+
+test "a ninth term has the first one's color, in the breakdown, the sentence and the bars" {
+  tab = open_tab("/")
+  tab.type("Formula", "1 + 2 + 3 + 4 + 5 + 6 + 7 + 8 + 9 * spam")
+  tab.click("Compare with {kits}")
+  expect tab.texts(css(".total")) == ["36.1800", "40.9500"]
+  expect tab.has_text(
+    css(".explanation"),
+    "B is ahead by 4.77. It gains most, 4.77, from 9 * spam.",
+  )
+  expect tab.texts(css(".explanation code.term-0")) == ["9 * spam"]
+  for i, color in [0, 1, 2, 3, 4, 5, 6, 7, 0] {
+    expect tab.count(css(".ledger li:nth-child({i + 1}).term-{color}")) == 1
+    expect tab.count(css(".results li:first-child rect:nth-child({i + 1}).term-{color}")) == 1
+  }
+
+  tab.click(css(".constant", text: "9"))
+  expect tab.texts(css(".tuner hgroup > *")) == ["9 → 9", "in 9 * spam"]
+}

@@ -38,6 +38,30 @@ test "a bad file changes nothing" {
   expect tab.texts(css(".mean")) == ["0.654"]
 }
 
+test "a file that isn't UTF-8 is refused, and the sample can be downloaded and opened as a file" {
+  tab = open_tab("/")
+  complaint = "That file wasn't opened. It isn't UTF-8 text."
+  tab.click("Data")
+  tab.add_file("latin.csv", "text/csv", [99, 97, 102, 233, 10])
+  tab.type(css("input[type=file]"), "latin.csv")
+  expect tab.is_visible(complaint) and tab.texts(css(".mean")) == ["0.654"]
+
+  tab.click("Download the sample")
+  expect tab.downloads().map(it => it.name) == ["sample.csv"]
+  tab.add_file("sample.csv", "text/csv", tab.downloads()[0].body)
+  tab.type(css("input[type=file]"), "sample.csv")
+  expect not tab.is_visible(complaint)
+  tab.click("Close")
+  expect tab.texts(css(".mean, .against, .unscored"))
+    == ["0.654", "at baseline", "3 of 48 set aside"]
+  expect tab.is_disabled("Examples")
+
+  tab.click("Data")
+  tab.click("Back to the sample")
+  tab.click("Close")
+  expect tab.is_enabled("Examples")
+}
+
 test "a file can have 250 kB, and not a byte more" {
   tab = open_tab("/")
   size = each(250_000, 250_001)

@@ -99,6 +99,29 @@ test "a chart can be clicked, and the constant put back" with test_tabs {
   expect tab.texts(css(weight)) == ["1.5"] and tab.is_disabled("Undo")
 }
 
+test "only a mouse's left button takes hold or drags on a chart, and only while it's down"
+    with test_tabs {
+  tab = open_tab("/")
+  (three, chart) = (css(".term-0 .constant"), css(".lane:first-child svg"))
+  tab.right_click(three)
+  expect tab.count(css(".tuner")) == 0
+  tab.click(three)
+  tab.right_click(chart)
+  expect tab.texts(css(".mean, .tuner h2")) == ["0.654", "3 → 3"]
+
+  tab.point_at(chart, 20, 0)
+  tab.pointer_down()
+  expect tab.texts(css(".mean, .tuner h2")) == ["0.682", "3 → 2"]
+  tab.point_at(chart, 45, 0)
+  expect tab.texts(css(".mean, .tuner h2")) == ["0.565", "3 → 4.5"]
+  tab.pointer_up()
+  tab.point_at(chart, 80, 0)
+  expect tab.texts(css(".mean, .tuner h2")) == ["0.565", "3 → 4.5"]
+
+  tab.click("Undo")
+  expect tab.value("Formula") == recipes.starter and tab.is_disabled("Undo")
+}
+
 test "moving on to another constant keeps the first" with test_tabs {
   tab = open_tab("/")
   tab.click(css(weight))
