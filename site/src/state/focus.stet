@@ -4,6 +4,7 @@ import ../rules/outcomes
 import ../rules/ranking { Ranking }
 import ../rules/rounding
 import ../rules/score { Breakdown }
+import ./changes
 import ./pad
 
 pub type Letter = a | b
@@ -17,15 +18,15 @@ pub data Pick {
   tiny_parts: List<Bool>,
 }
 
-data Selection { data_revision: Int, search: Size = 0, row: Size = 0, compared_row: Size? = none }
+data Selection { epoch: Int, search: Size = 0, row: Size = 0, compared_row: Size? = none }
 
 var last_selection = top_of(0)
 
 // A selection means nothing once the data has been replaced.
-live selection = if @last_selection.data_revision == pad.data_revision {
+live selection = if @last_selection.epoch == changes.selection_epoch {
   @last_selection
 } else {
-  Selection { data_revision: pad.data_revision }
+  Selection { epoch: changes.selection_epoch }
 }
 
 pub live search_index = @selection.search
@@ -58,7 +59,7 @@ pub fn letter_of(row: Size) -> Letter? { @picks.first_where(it => it.row == row)
 
 fn top_of(index: Size) -> Selection {
   top = Ranking(pad.formula, pad.data.searches[index].results).order.first()
-  Selection { data_revision: pad.data_revision, search: index, row: top?.row else 0 }
+  Selection { epoch: changes.selection_epoch, search: index, row: top?.row else 0 }
 }
 
 fn pick(letter: Letter, row: Size) -> Pick {

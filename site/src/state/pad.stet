@@ -9,6 +9,7 @@ import ../rules/formula { Formula }
 import ../rules/holdout
 import ../rules/parser
 import ../rules/quality { Report }
+import ./changes { Change }
 import ./saved_work { Saved, data_from }
 
 // A pause in typing that's this long ends a step of Undo.
@@ -25,7 +26,6 @@ pub live held_out = holdout.queries_of(@data)
 // There's a mean for each of these.
 pub live roles: List<Role> = if @held_out.is_empty() { [:tuning] } else { [:tuning, :held_out] }
 
-pub var data_revision = 0
 pub live has_own_data = @own_csv is not none
 
 pub var editor = @saved.value.draft(@data.features)
@@ -39,15 +39,6 @@ pub live baseline_has_mistake = not parser.is_well_formed(@baseline_text)
 
 pub live can_return_to_baseline =
   (@baseline is not none or @baseline_has_mistake) and @editor.text != @baseline_text
-
-// This goes up whenever the formula changes, except by scrubbing, or what's held out does.
-pub var revision = 0
-
-// These count only what really differs, so pinning, or an Undo with nothing to undo, leaves them
-// be. A rewrite is a change to the formula's text, other than by scrubbing or tuning in this tab. A
-// change is any at all to that text, the data or what's held out.
-pub var rewrite_count = 0
-pub var change_count = 0
 
 // `checkpoint` is the draft from before the typing or scrubbing that's under way.
 var history = undo.History<Draft>.new()
@@ -66,29 +57,16 @@ pub fn type_text(text: Str) {
   now = Clock.monotonic()
   if now - @last_typed >= typing_pause { end_step() }
   @last_typed = now
-  write(text)
+  write(text, rewrite_to(text))
 }
 
 // Changes the formula as a step of its own.
-pub fn replace_text(text: Str) {
-  end_step()
-  write(text)
-  end_step()
-}
+pub fn replace_text(text: Str) { write_as_step(text, rewrite_to(text)) }
 
-pub fn scrub_text(text: Str) {
-  @change_count += 1
-  @editor.write(text, @data.features)
-  save()
-}
+pub fn scrub_text(text: Str) { write(text, :scrubbing) }
 
 // Changes only the values of constants, as a step of its own.
-pub fn tune_text(text: Str) {
-  end_step()
-  @revision += 1
-  scrub_text(text)
-  end_step()
-}
+pub fn tune_text(text: Str) { write_as_step(text, :tuning) }
 
 pub fn pin_baseline() {
   @baseline_text = @editor.formula.text
@@ -106,14 +84,23 @@ pub fn use_own_data(csv: Str) {
 pub fn use_sample_data() { change_data(none) }
 
 fn change_data(take csv: Text?) {
-  start_from(Saved { ..snapshot(), own_csv: csv })
+  end_step()
+  changes.announce(if csv == @own_csv { :interruption } else { :other_data })
+
+  // This forgets any name that the old data lacked.
+  @asked_to_hold_out = @held_out
+  @own_csv = csv
+  @editor = draft.restore(@editor.text, @editor.last_working, @data.features)
+  @checkpoint = @editor
   save()
 }
 
 // Holds out just these searches, and releases the rest.
 pub fn hold_out(queries: [Text]) {
   if holdout.queries_of(holdout.apply(@data, queries)) == @held_out { return }
-  start_from(Saved { ..snapshot(), held_out: queries })
+  end_step()
+  changes.announce(:holding_out)
+  @asked_to_hold_out = queries
   save()
 }
 
@@ -135,22 +122,25 @@ pub fn end_step() {
 }
 
 fn return_to_checkpoint() {
-  begin_revision(@checkpoint.text)
+  changes.announce(rewrite_to(@checkpoint.text))
   @editor = draft.restore(@checkpoint.text, @checkpoint.last_working, @data.features)
   save()
 }
 
-fn write(text: Str) {
-  begin_revision(text)
-  @editor.write(text, @data.features)
-  save()
+fn rewrite_to(text: Str) -> Change {
+  if text == @editor.text { :interruption } else { :rewrite }
 }
 
-fn begin_revision(new_text: Str) {
-  @revision += 1
-  if new_text == @editor.text { return }
-  @rewrite_count += 1
-  @change_count += 1
+fn write_as_step(text: Str, change: Change) {
+  end_step()
+  write(text, change)
+  end_step()
+}
+
+fn write(text: Str, change: Change) {
+  changes.announce(change)
+  @editor.write(text, @data.features)
+  save()
 }
 
 fn save() { @saved.set(snapshot()) }
@@ -165,18 +155,18 @@ fn snapshot() -> Saved {
   }
 }
 
-fn start_from(work: Saved) {
+fn follow_other_tab() {
+  work = copy @saved.value
+
   // If another tab has changed the formula, the history goes, since Undo would erase that work.
   if work.text == @editor.text { end_step() } else { @history.clear() }
 
-  if work.own_csv != @own_csv { @data_revision += 1 }
-  if work.own_csv != @own_csv or work.held_out != @held_out { @change_count += 1 }
-  begin_revision(work.text)
+  changes.announce(rewrite_to(work.text))
+  if work.own_csv != @own_csv { changes.announce(:other_data) }
+  if work.held_out != @held_out { changes.announce(:holding_out) }
   @own_csv = work.own_csv
   @asked_to_hold_out = work.held_out
   @baseline_text = work.baseline
   @editor = work.draft(@data.features)
   @checkpoint = @editor
 }
-
-fn follow_other_tab() { start_from(copy @saved.value) }

@@ -1,13 +1,14 @@
 // The constant that's being scrubbed. All that's done to it until it's closed is one step of Undo.
 import ../rules/dial { Dial, Stop }
+import ./changes
 import ./pad
 
 var opened: Dial? = none
-var opened_at_revision = 0
+var opened_in_epoch = 0
 pub var stop: Stop = 0
 
 // A dial writes over the text that it was made from, so any other change to the formula closes it.
-pub live current = if @opened_at_revision == pad.revision { @opened } else { none }
+pub live current = if @opened_in_epoch == changes.scrub_epoch { @opened } else { none }
 
 // While the editor has a mistake, the drawn formula is an older one, and scrubbing that would
 // overwrite what's been typed since.
@@ -19,7 +20,7 @@ pub fn open(part: Size) {
   pad.end_step()
   @stop = found.start
   @opened = found
-  @opened_at_revision = pad.revision
+  @opened_in_epoch = changes.scrub_epoch
 }
 
 pub fn move_to(position: F64) {

@@ -2,14 +2,15 @@
 import worker
 
 import ../rules/tuning { Run }
+import ./changes
 import ./pad
 import ./scrub
 
 pub var is_open = false
 
 var last_unticked: List<Size> = []
-var unticked_at_rewrite = 0
-live unticked = if @unticked_at_rewrite == pad.rewrite_count { @last_unticked } else { [] }
+var unticked_in_epoch = 0
+live unticked = if @unticked_in_epoch == changes.ticks_epoch { @last_unticked } else { [] }
 
 // While the editor has a mistake, the formula in use is an older one, which mustn't be tuned.
 pub live constants = if pad.editor.mistake is none { pad.formula.constant_parts() } else { [] }
@@ -18,12 +19,12 @@ pub live ticked = @constants.filter(part => not @unticked.has(part))
 pub type Stage = ready | running(Run) | proposed(Run) | nothing_to_change | outdated | no_worker
 
 var last_stage = Stage.ready
-var started_at_change = 0
+var started_in_epoch = 0
 var start_count = 0
 
 // A run only holds for the formula, the data and the held-out searches that it started from.
 pub live stage: Stage = match @last_stage {
-  _ if @started_at_change == pad.change_count => @last_stage
+  _ if @started_in_epoch == changes.run_epoch => @last_stage
   :running(_) | :proposed(_) => :outdated
   else => :ready
 }
@@ -57,14 +58,14 @@ pub fn close() {
 pub fn set_tick(part: Size, is_ticked: Bool) {
   others = @unticked.filter(other => other != part)
   @last_unticked = if is_ticked { others } else { others + [part] }
-  @unticked_at_rewrite = pad.rewrite_count
+  @unticked_in_epoch = changes.ticks_epoch
   discard()
 }
 
 pub fn start() {
   if @ticked.is_empty() { return }
   @last_stage = :running(Run(pad.formula, @ticked, pad.data))
-  @started_at_change = pad.change_count
+  @started_in_epoch = changes.run_epoch
   @start_count += 1
 }
 
