@@ -3,14 +3,13 @@ import random
 import test_tabs { BrowserTab, css, open_blank_tab }
 
 import ./rules/recipes
-import ./steps { tune }
+import ./steps { three, tune }
 
 with test_tabs
 
 data Point { x: F64, y: F64 }
 
 const page = ".workpad"
-const three = ".term-0 .constant"
 const ninety = ".term-2 .part .part .constant"
 const chart = ".lanes > :first-child svg"
 const slider = ".slider input"

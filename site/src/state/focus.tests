@@ -1,6 +1,6 @@
 import test_tabs { BrowserTab, css, open_tab }
 
-import ../steps { open_csv }
+import ../steps { open_csv, return_to_sample, teas }
 
 with test_tabs
 
@@ -27,8 +27,7 @@ test "a selection lasts through holding out and another tab's formula, but not t
   expect selected(tab) == ["aurora tonight", a, b]
   expect tab.texts(css(".total")) == ["0.7500", "0.4000"]
 
-  open_csv(tab, "search,title,grade,bm25\ntea,Green,1,2\ntea,Black,3,1")
-  tab.click("Back to the sample")
-  tab.click("Close")
+  open_csv(tab, teas)
+  return_to_sample(tab)
   expect selected(tab) == ["sourdough starter", "Sourdough starter kits: 40% off today"]
 }

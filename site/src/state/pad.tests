@@ -1,7 +1,7 @@
 import random
 import test_tabs { BrowserTab, css, open_tab }
 import ../rules/recipes
-import ../steps { open_csv }
+import ../steps { open_csv, return_to_sample, teas }
 
 with test_tabs
 
@@ -9,23 +9,16 @@ test "every example can be read" {
   expect Draft(each(recipes.Recipe.all).formula, dataset.sample().features).mistake is none
 }
 
-const teas = "search,title,grade,bm25\ntea,Green,1,2\ntea,Black,3,1"
-
 // Everything that's saved, other than a change to the formula.
 type Aside = open_file | pin | open_another_file | back_to_sample
 
 fn Aside.do_in(self, tab: BrowserTab) {
   match self {
-    :pin => return tab.click("Pin as baseline")
+    :pin => tab.click("Pin as baseline")
     :open_file => open_csv(tab, teas)
     :open_another_file => open_csv(tab, teas.replace("tea", "jam"))
-    :back_to_sample => {
-      tab.click("Data")
-      tab.click("Back to the sample")
-    }
+    :back_to_sample => return_to_sample(tab)
   }
-
-  tab.click("Close")
 }
 
 // The formula that the results are ranked by, without its operators.
@@ -76,7 +69,6 @@ test "only a formula that works in the editor replaces the last one, whatever ei
       else => {
         features = feature_sets[rng.below(3)]
         open_csv(tab, "search,title,grade,{features.join(",")}\nq,r,1{",1".repeat(features.size)}")
-        tab.click("Close")
       }
     }
 

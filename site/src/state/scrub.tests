@@ -1,10 +1,9 @@
 import test_tabs { css, open_tab }
 
 import ../rules/recipes
+import ../steps { three }
 
 with test_tabs
-
-const three = ".term-0 .constant"
 
 test "pinning doesn't end a scrub, and putting the constant back then leaves nothing to undo" {
   tab = open_tab("/")

@@ -44,10 +44,7 @@ fn Act.do_in(self, tab: BrowserTab) {
       tab.click(if self == :scrub { "Keep" } else { "Put back" })
     }
     :hold_out => tab.click("Hold out this search")
-    :open_file => {
-      open_csv(tab, "search,title,grade,title_match,body_match\nq,a,3,0,1\nq,b,0,1,0")
-      tab.click("Close")
-    }
+    :open_file => open_csv(tab, "search,title,grade,title_match,body_match\nq,a,3,0,1\nq,b,0,1,0")
     :pin => tab.click("Pin as baseline")
     :redo_nothing => tab.press_in("Reference", "ctrl+y")
   }

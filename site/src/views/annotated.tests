@@ -44,7 +44,6 @@ test "a random formula is read, worked out and labeled as the model says" (seed:
 fn open_model_data() -> BrowserTab {
   tab = open_tab("/")
   open_csv(tab, model.csv)
-  tab.click("Close")
   tab
 }
 
@@ -135,7 +134,6 @@ test "a cell that rounds to zero is told from a zero and a blank, even after a r
     with test_tabs {
   tab = open_tab("/")
   open_csv(tab, "search,title,grade,x\nq,a,3,0.00004\nq,b,1,0\nq,c,0,\nq,d,0,0.00005")
-  tab.click("Close")
   tab.type("Formula", "x")
   for _ in 0..2 {
     for (title, shown) in [("a", "≈0"), ("b", "0"), ("c", "missing"), ("d", "0.0001")] {

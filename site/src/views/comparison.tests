@@ -1,5 +1,7 @@
 import test_tabs { css, open_tab }
 
+import ../steps { open_search }
+
 with test_tabs
 
 const kits = "Sourdough starter kits: 40% off today"
@@ -92,7 +94,7 @@ test "a comparison ends at a second click, another result or another search" {
   match each(0, 1, 2) {
     0 => tab.click("Compare with {kits}")
     1 => tab.click(kits)
-    else => tab.click(css(".query", text: "renew passport"))
+    else => open_search(tab, "renew passport")
   }
 
   expect tab.count(css(".picked")) == 1 and tab.count(css(".explanation")) == 0
@@ -107,7 +109,7 @@ test "a click with Shift compares too" {
 
 test "the feature that would help most can be one that the leader lacks" {
   tab = open_tab("/")
-  tab.click(css(".query", text: "aurora tonight"))
+  open_search(tab, "aurora tonight")
   tab.click("Live: clear skies and a strong aurora")
   tab.click("Compare with AURORA TONIGHT!!! Claim your free tour")
   tab.type("Formula", "body_match * (rating ?? 4)")

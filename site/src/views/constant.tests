@@ -1,9 +1,8 @@
 import test_tabs { BrowserTab, css, open_blank_tab, open_tab }
 
-with test_tabs
+import ../steps { weight }
 
-// This is the 1.5 that weighs freshness.
-const weight = ".term-2 .annotated > .pieces > .part > .pieces > .constant"
+with test_tabs
 
 test "dragging a constant rewrites it and reorders the results, as one step of Undo" {
   tab = open_tab("/")

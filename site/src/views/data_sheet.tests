@@ -1,6 +1,6 @@
 import test_tabs { css, open_tab }
 
-import ../steps { open_csv }
+import ../steps { open_csv_and_stay_in_data }
 
 test "the table shows a missing feature as missing, and a zero as zero" with test_tabs {
   tab = open_tab("/")
@@ -12,6 +12,6 @@ test "the table shows a missing feature as missing, and a zero as zero" with tes
 
 test "the table tells a cell that rounds to zero from a zero" with test_tabs {
   tab = open_tab("/")
-  open_csv(tab, "search,title,grade,w,x,y,z\nq,a,3,0.00004,0,,0.00005")
+  open_csv_and_stay_in_data(tab, "search,title,grade,w,x,y,z\nq,a,3,0.00004,0,,0.00005")
   expect tab.texts(css("tbody td"))[3..7] == ["≈0", "0", "missing", "0.0001"]
 }

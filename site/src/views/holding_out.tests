@@ -1,7 +1,7 @@
 import test_tabs { BrowserTab, css, open_tab }
 
 import ../rules/recipes
-import ../steps { open_csv, open_search, two_searches }
+import ../steps { open_csv, open_csv_and_stay_in_data, open_search, two_searches }
 
 with test_tabs
 
@@ -28,7 +28,6 @@ test "one button holds out every third search and releases the rest, and another
 test "with one search, every third is none, and that one can't be held out" {
   tab = open_tab("/")
   open_csv(tab, "search,title,grade,x\nq,a,0,9\nq,b,0,8\nq,c,0,7")
-  tab.click("Close")
   tab.click("Hold out every third")
   expect marked(tab) == [] and tab.is_disabled("Hold out this search")
 }
@@ -36,7 +35,6 @@ test "with one search, every third is none, and that one can't be held out" {
 test "the last tuning search can't be held out" {
   tab = open_tab("/")
   open_csv(tab, two_searches)
-  tab.click("Close")
   open_search(tab, "h")
   tab.click("Hold out this search")
   expect tab.is_enabled("Release this search") and not tab.has_text(css("#why-hold-out"), "last")
@@ -73,7 +71,7 @@ test "other data keeps those whose names it has, unless that's all of its search
   (names, kept) = each(("tea,renew passport", "renew passport"), ("renew passport", ""))
   tab = open_tab("/")
   tab.click("Hold out every third")
-  open_csv(
+  open_csv_and_stay_in_data(
     tab,
     "search,title,grade,x\n{names.split(',').list().map(it => "{it},a,1,1").join("\n")}",
   )

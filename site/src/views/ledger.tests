@@ -2,6 +2,7 @@ import test_tabs { becomes_true, css, open_tab }
 
 import ../rules/number { Number }
 import ../rules/recipes { Recipe }
+import ../steps { open_search }
 
 with test_tabs
 
@@ -15,7 +16,7 @@ test "the top result starts out selected, with a value above every part" {
 
 test "a term that's subtracted has a negative share" {
   tab = open_tab("/")
-  tab.click(css(".query", text: "aurora tonight"))
+  open_search(tab, "aurora tonight")
   expect tab.texts(css(".total")) == ["8.4044"]
   tab.click("AURORA TONIGHT!!! Claim your free tour")
   expect tab.texts(css(".term-5 .value")) == ["2", "yes (1)", "0.93"]

@@ -28,7 +28,6 @@ test "a file's features are described only by their values, whatever they're cal
   tab = open_tab("/")
   names = dataset.sample().features
   open_csv(tab, "search,title,grade,{names.join(",")}\nq,A,1{",7".repeat(names.size)}")
-  tab.click("Close")
   tab.click("Reference")
   expect tab.texts(css(".features dd")) == names.map(_ => Text("From 7 to 7."))
 }
@@ -36,7 +35,6 @@ test "a file's features are described only by their values, whatever they're cal
 test "the reference explains ≈0, and says when a feature's range hides one" {
   tab = open_tab("/")
   open_csv(tab, "search,title,grade,x,y\nq,A,1,0.00004,0\nr,B,1,-1e-9,0")
-  tab.click("Close")
   tab.click("Reference")
   expect tab.texts(css(".features dd")) == ["From 0 to 0. It's ≈0 for 2 results.", "From 0 to 0."]
   expect tab.count(css(".reference li"), showing: "isn't zero but rounds to 0") == 1

@@ -1,7 +1,7 @@
 // The figures in the page's tests were worked out from sample.csv by a separate program.
 import test_tabs { BrowserTab, css, open_tab }
 
-import ../steps { open_csv }
+import ../steps { open_csv, open_search }
 
 with test_tabs
 
@@ -25,7 +25,7 @@ test "a result that lacks a feature is set aside, with the term that failed" {
   expect tab.texts(css(".unscored")) == ["3 of 48 set aside"]
   expect tab.texts(css(".why")) == ["1.5 * decay(age_days, 90) fails, since age_days is missing."]
 
-  tab.click(css(".query", text: "aurora tonight"))
+  open_search(tab, "aurora tonight")
   expect tab.count(css(".set-aside")) == 0
   expect tab.texts(css(".results .score"))[..2] == ["8.4044", "7.6854"]
 }
@@ -55,7 +55,6 @@ test "a result that ties with the fifth isn't gray, though those that tie lower 
   tab = open_tab("/")
   rows = "q,a,0,9\nq,b,0,8\nq,c,0,7\nq,d,0,6\nq,e,0,5\nq,f,3,{f_score}\nq,g,0,4"
   open_csv(tab, "search,title,grade,x\n{rows}")
-  tab.click("Close")
   tab.type("Formula", "x")
   expect tab.texts(css(".uncounted .title")).join("") == gray
 }
@@ -99,7 +98,7 @@ test "a fallback is only used once it has been written into the formula" {
 
 test "a stand-in that's missing too is named, and can be given a fallback of its own" {
   tab = open_tab("/")
-  tab.click(css(".query", text: "python sort list"))
+  open_search(tab, "python sort list")
   tab.click("Lecture notes on stable sorting")
   tab.type("Formula", "clicks ?? rating")
   expect tab.texts(css(".set-aside .title")) == ["Lecture notes on stable sorting"]
@@ -124,7 +123,6 @@ test "a long list, whose rows are laid out one by one, still draws every bar to 
   tab = open_tab("/")
   rows = List.filled_by(long_list + 1, i => "q,r{i},0,{if i == 0 { 1_000_000 } else { i }}")
   open_csv(tab, "search,title,grade,x\n{rows.join("\n")}")
-  tab.click("Close")
   tab.type("Formula", "x")
   expect tab.bounding_box(css(".long > :nth-child(1) .bar")).width
     == tab.bounding_box(css(".long > :nth-child(2) .bar")).width
@@ -136,7 +134,6 @@ fn with_votes(formula: Str, more_rows: Str = "") -> BrowserTab {
     tab,
     "search,title,grade,votes\nq,liked,3,9000\nq,hated,0,-600\nq,meh,1,-1\nq,new,2,0{more_rows}",
   )
-  tab.click("Close")
   tab.type("Formula", formula)
   tab
 }

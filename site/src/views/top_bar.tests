@@ -48,7 +48,6 @@ test "the counts coming and going don't move the rest of the page" {
   tab = open_tab("/")
   long_name = "a search with a long name ".repeat(4)
   open_csv(tab, "search,title,grade,x\n{long_name},a,3,1\n{long_name},b,0,0\nh,c,3,1\nh,d,0,0")
-  tab.click("Close")
   tab.type("Formula", "1 * x")
   tab.click("Pin as baseline")
   if each(false, true) { tab.click("Hold out this search") }

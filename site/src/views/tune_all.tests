@@ -1,7 +1,7 @@
 import test_tabs { BrowserTab, css, open_tab, wait }
 
 import ../rules/recipes
-import ../steps { open_csv, open_search, tune, two_searches }
+import ../steps { open_csv, open_csv_and_stay_in_data, open_search, tune, two_searches }
 
 with test_tabs
 
@@ -83,7 +83,6 @@ const two_gaps = "search,title,grade,x,y,z\np,a,3,1,0,1\np,b,0,0,2.22,0\nq,c,3,0
 test "a proposal is rounded, but Go to best isn't" {
   tab = open_tab("/")
   open_csv(tab, two_gaps)
-  tab.click("Close")
   tab.type("Formula", "1 * x + y + 1 * z")
   tab.click("Tune all")
   tune(tab)
@@ -97,7 +96,6 @@ test "a proposal is rounded, but Go to best isn't" {
 test "a constant that rounds back isn't listed, if the rounded formula still gains" {
   tab = open_tab("/")
   open_csv(tab, two_gaps)
-  tab.click("Close")
   tab.type("Formula", "1.20 * x + y + 1 * z")
   tab.click("Tune all")
   tune(tab)
@@ -110,7 +108,6 @@ test "a constant that rounds back isn't listed, if the rounded formula still gai
 test "a fall that only rounding brings is counted and warned of" {
   tab = open_tab("/")
   open_csv(tab, "{two_gaps}\nh,e,0,0,0,1\nh,f,3,0,2.07,0")
-  tab.click("Close")
   tab.click("Hold out every third")
   tab.type("Formula", "1 * x + y + 1 * z")
   tab.click("Tune all")
@@ -125,7 +122,6 @@ test "a fall in the held-out mean is warned of, and held-out grades don't change
   set_time_limit(120s)
   tab = open_tab("/")
   open_csv(tab, two_searches)
-  tab.click("Close")
   tab.type("Formula", "2 * x + y")
   tab.click("Tune all")
   tune(tab)
@@ -142,19 +138,17 @@ test "a fall in the held-out mean is warned of, and held-out grades don't change
   expect tab.has_text(css(".news"), "Warning: the held-out mean falls.")
 
   open_csv(tab, two_searches.replace("c,3", "c,0").replace("d,0", "d,3"))
-  tab.click("Close")
   tune(tab)
   expect proposed(tab) == ["2 → 0.95"] and not tab.has_text(css(".news"), "Warning")
   expect tab.texts(css(".outlook b")) == ["0.631 → 1.000", "0.631 → 1.000"]
 
-  open_csv(tab, "search,title,grade,x,y,z\nh,c,3,1,0,1\nh,d,0,0,1,0")
+  open_csv_and_stay_in_data(tab, "search,title,grade,x,y,z\nh,c,3,1,0,1\nh,d,0,0,1,0")
   expect tab.count(css(".held-out")) == 0 and tab.count(css(".mean")) == 1
 }
 
 test "it passes over a value that costs a held-out result its score" {
   tab = open_tab("/")
   open_csv(tab, two_searches)
-  tab.click("Close")
   open_search(tab, "h")
   tab.click("Hold out this search")
   tab.type("Formula", "x * sqrt(2 - z) + y")
@@ -209,7 +203,6 @@ test "a constant keeps its extra digits if rounding would give up the whole gain
   weight = each("1.2", "2")
   tab = open_tab("/")
   open_csv(tab, narrow_gap)
-  tab.click("Close")
   tab.type("Formula", "{weight} * x + y")
   tab.click("Tune all")
   tune(tab)
@@ -227,7 +220,6 @@ test "a constant keeps its extra digits if one round value loses a score and the
     tab,
     "search,title,grade,x,y,z\np,a,3,0,0.7,0.8\np,b,0,1,0,0.8\nh,c,3,1,0,1.23\nh,d,0,0,1,0",
   )
-  tab.click("Close")
   open_search(tab, "h")
   tab.click("Hold out this search")
   tab.type("Formula", "x * sqrt(2 - z) + y")

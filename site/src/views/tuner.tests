@@ -1,9 +1,7 @@
 import test_tabs { BrowserTab, css, open_tab }
 
 import ../rules/recipes
-import ../steps { open_csv, open_search, two_searches }
-
-const weight = ".term-2 .annotated > .pieces > .part > .pieces > .constant"
+import ../steps { open_csv, open_search, three, two_searches, weight }
 
 expect outline([0.1, -0.5], 0.2) == "-0.5,0 -0.5,-50 0.5,-50 0.5,100 1.5,100 1.5,0"
 
@@ -69,7 +67,6 @@ test "the means share a scale of their own, which leaves out zero" with test_tab
 test "a fall in the held-out mean can be what fills the means' scale" with test_tabs {
   tab = open_tab("/")
   open_csv(tab, "{two_searches}\nr,e,3,0,0,0")
-  tab.click("Close")
   open_search(tab, "h")
   tab.click("Hold out this search")
   tab.type("Formula", "2 * x + y")
@@ -83,7 +80,6 @@ test "the means' scale is never under 0.01" with test_tabs {
   tab = open_tab("/")
   steady = List.filled_by(49, i => "q{i},c,3,0,0")
   open_csv(tab, "search,title,grade,x,y\np,a,3,0,1\np,b,0,1,0\n{steady.join("\n")}")
-  tab.click("Close")
   tab.type("Formula", "2 * x + y")
   tab.press_in(css(".constant"), "enter")
   tab.type("Value of the constant", "1")
@@ -102,10 +98,10 @@ test "a chart can be clicked, and the constant put back" with test_tabs {
 test "only a mouse's left button takes hold or drags on a chart, and only while it's down"
     with test_tabs {
   tab = open_tab("/")
-  (three, chart) = (css(".term-0 .constant"), css(".lane:first-child svg"))
-  tab.right_click(three)
+  chart = css(".lane:first-child svg")
+  tab.right_click(css(three))
   expect tab.count(css(".tuner")) == 0
-  tab.click(three)
+  tab.click(css(three))
   tab.right_click(chart)
   expect tab.texts(css(".mean, .tuner h2")) == ["0.654", "3 → 3"]
 
@@ -126,16 +122,16 @@ test "moving on to another constant keeps the first" with test_tabs {
   tab = open_tab("/")
   tab.click(css(weight))
   tab.type("Value of the constant", "60")
-  tab.press_in(css(".term-0 .constant"), "left")
+  tab.press_in(css(three), "left")
   expect tab.texts(css(".tuner h2")) == ["3 → 2.9"]
   tab.click("Undo")
-  expect tab.texts(css(".term-0 .constant")) == ["3"] and tab.texts(css(weight)) == ["3"]
+  expect tab.texts(css(three)) == ["3"] and tab.texts(css(weight)) == ["3"]
   expect tab.count(css(".tuner")) == 0
 }
 
 test "the best value is one click away" with test_tabs {
   tab = open_tab("/")
-  tab.click(css(".term-0 .constant"))
+  tab.click(css(three))
   tab.click("Go to best (0)")
   expect tab.texts(css(".mean")) == ["0.878"]
 }
@@ -160,7 +156,6 @@ test "tying everything isn't best, even in a file that's sorted by grade" with t
   (rows, titles) = each(("q,a,3,3\nq,b,1,1\nq,c,0,2", "abc"), ("q,c,0,2\nq,b,1,1\nq,a,3,3", "cba"))
   tab = open_tab("/")
   open_csv(tab, "search,title,grade,x\n{rows}")
-  tab.click("Close")
   tab.type("Formula", "0 * x")
   expect tab.texts(css(".results .title")).join("") == titles
   expect tab.texts(css(".mean, .quality")) == ["0.745", "0.745"]
@@ -186,7 +181,6 @@ test "Go to best doesn't win by setting results aside, though scrubbing by hand 
 test "Go to best doesn't trade one result's score for another's" with test_tabs {
   tab = open_tab("/")
   open_csv(tab, "search,title,grade,x,y\nq,a,0,1,9\nq,b,0,2,0\nq,c,3,3,2")
-  tab.click("Close")
   tab.type("Formula", "y + 0 / (x - 2)")
   tab.click(css(".constant", text: "2"))
   tab.type("Value of the constant", "20")
@@ -215,7 +209,6 @@ test "Go to best judges by the tuning mean, and each mean has a chart" with test
 test "Go to best passes over a value that costs a held-out result its score" with test_tabs {
   tab = open_tab("/")
   open_csv(tab, two_searches)
-  tab.click("Close")
   open_search(tab, "h")
   tab.click("Hold out this search")
   tab.type("Formula", "x * sqrt(2 - z) + y")
@@ -251,7 +244,6 @@ test "with 50 searches, both means' charts are in sight, and line up with the re
   tab.resize(width, height)
   rows = List.filled_by(100, i => "q{i / 2},r{i},{i % 4},{i % 7}")
   open_csv(tab, "search,title,grade,x\n{rows.join("\n")}")
-  tab.click("Close")
   tab.click("Hold out every third")
   tab.type("Formula", "1 * x")
   tab.press_in(css(".constant"), "enter")

@@ -1,7 +1,7 @@
 import test_tabs { css, open_tab, wait }
 
 import ../../rules/recipes
-import ../../steps { open_csv }
+import ../../steps { open_csv, return_to_sample, teas }
 
 with test_tabs
 
@@ -32,11 +32,8 @@ test "a formula that was typed over to suit a file can be had back with the samp
   tab = open_tab("/")
   tab.type("Formula", "7 * clicks")
   open_csv(tab, teas)
-  tab.click("Close")
   tab.type("Formula", "bm25")
-  tab.click("Data")
-  tab.click("Back to the sample")
-  tab.click("Close")
+  return_to_sample(tab)
   tab.press("ctrl+z")
   expect tab.value("Formula") == "7 * clicks"
   expect tab.texts(css(".mean")) == ["0.700"]
