@@ -1,9 +1,9 @@
-// What a finger does, on a phone's screen. Points are in pixels from the window's top left corner.
+// What a finger does, on a touch screen. Points are in pixels from the window's top left corner.
 import random
-import test_tabs { BrowserTab, css, open_blank_tab }
+import test_tabs { BrowserTab, css, open_blank_tab, wait }
 
 import ./rules/recipes
-import ./steps { three, tune }
+import ./steps { three, tune, weight }
 
 with test_tabs
 
@@ -14,13 +14,15 @@ const ninety = ".term-2 .part .part .constant"
 const chart = ".lanes > :first-child svg"
 const slider = ".slider input"
 
-fn open_phone() -> BrowserTab {
+fn open_touch_screen(width: Int, height: Int) -> BrowserTab {
   tab = open_blank_tab()
   tab.add_touch_screen()
-  tab.resize(390, 800)
+  tab.resize(width, height)
   tab.visit("/")
   tab
 }
+
+fn open_phone() -> BrowserTab { open_touch_screen(390, 800) }
 
 fn scrolled(tab: BrowserTab) -> F64 { -tab.bounding_box(css(page)).y }
 
@@ -70,6 +72,15 @@ test "a swipe from a chart or the slider only scrolls, and a tap there sets the 
   expect figures(tab) == [heading, "0.518"]
   tab.tap("Undo")
   expect tab.value("Formula") == recipes.starter and tab.is_disabled("Undo")
+}
+
+test "a finger that scrolls the page from a constant leaves it as it was" {
+  tab = open_touch_screen(1280, 800)
+  tab.finger_down(css(weight), 5, 5)
+  tab.finger_move(css(weight), 11, -60)
+  tab.finger_move(css(weight), 25, -120)
+  tab.finger_up()
+  expect tab.texts(css(weight)) == ["1.5"]
 }
 
 test "a slanted scroll from a constant keeps a proposal, and a sideways drag discards it" {
@@ -216,4 +227,19 @@ test "a mouse's double click on a constant doesn't press Go to best as that open
   tab.double_click(css(three))
   expect figures(tab) == ["3 → 3", "0.654"]
   expect tab.bounding_box("Go to best (0)").overlaps(tab.bounding_box(css(three)))
+}
+
+test "Tune all works by touch, and stays in sight on a phone" {
+  set_time_limit(120s)
+  tab = open_touch_screen(360, 660)
+  tab.tap("Hold out every third")
+  for button in ["Tune all", "Start", "Apply"] {
+    tab.tap(button)
+    wait(1s)
+    expect not tab.overflows_horizontally(css("html"))
+    panel = tab.bounding_box(css("#tune-all"))
+    expect panel.y > 0.0 and (panel.y + panel.height).round() <= 660.0
+  }
+
+  expect tab.texts(css(".mean")) == ["0.977", "0.792"]
 }

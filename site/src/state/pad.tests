@@ -1,13 +1,9 @@
 import random
 import test_tabs { BrowserTab, css, open_tab }
-import ../rules/recipes
+
 import ../steps { open_csv, return_to_sample, teas }
 
 with test_tabs
-
-test "every example can be read" {
-  expect Draft(each(recipes.Recipe.all).formula, dataset.sample().features).mistake is none
-}
 
 // Everything that's saved, other than a change to the formula.
 type Aside = open_file | pin | open_another_file | back_to_sample

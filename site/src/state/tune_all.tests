@@ -1,4 +1,4 @@
-import test_tabs { BrowserTab, css, open_blank_tab, open_tab, wait }
+import test_tabs { BrowserTab, css, open_tab, wait }
 
 import ../steps { open_csv, tune }
 
@@ -136,22 +136,4 @@ test "it all works by keyboard, and the focus is never lost" {
 
   tab.press_in("Close Tune all", "enter")
   expect tab.is_focused("Tune all")
-}
-
-test "it all works by touch, and stays in sight on a phone" {
-  set_time_limit(120s)
-  tab = open_blank_tab()
-  tab.add_touch_screen()
-  tab.resize(360, 660)
-  tab.visit("/")
-  tab.tap("Hold out every third")
-  for button in ["Tune all", "Start", "Apply"] {
-    tab.tap(button)
-    wait(1s)
-    expect not tab.overflows_horizontally(css("html"))
-    panel = tab.bounding_box(css("#tune-all"))
-    expect panel.y > 0.0 and (panel.y + panel.height).round() <= 660.0
-  }
-
-  expect tab.texts(css(".mean")) == ["0.977", "0.792"]
 }

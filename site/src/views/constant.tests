@@ -1,4 +1,4 @@
-import test_tabs { BrowserTab, css, open_blank_tab, open_tab }
+import test_tabs { BrowserTab, css, open_tab }
 
 import ../steps { weight }
 
@@ -53,17 +53,6 @@ test "an Escape that's meant for the editor, a menu or a dialog doesn't undo a s
   tab.click(each("Formula", "Examples", "Reference"))
   tab.press("escape")
   expect tab.texts(css(weight)) == ["1.55"]
-}
-
-test "a finger that scrolls the page from a constant leaves it as it was" {
-  tab = open_blank_tab()
-  tab.add_touch_screen()
-  tab.visit("/")
-  tab.finger_down(css(weight), 5, 5)
-  tab.finger_move(css(weight), 11, -60)
-  tab.finger_move(css(weight), 25, -120)
-  tab.finger_up()
-  expect tab.texts(css(weight)) == ["1.5"]
 }
 
 test "Enter takes hold of a constant, and a second Enter keeps it" {

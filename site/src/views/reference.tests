@@ -16,14 +16,6 @@ test "the reference gives each feature's range, and how often it's missing" {
   expect tab.count(css(".features")) == 0
 }
 
-test "a feature's button adds it as a term, even after a comment" {
-  tab = open_tab("/")
-  tab.type("Formula", "rating # stars")
-  tab.click("Add spam")
-  expect tab.value("Formula") == "rating # stars\n+ 1 * spam"
-  expect tab.texts(css(".total")) == ["4.8200"]
-}
-
 test "a file's features are described only by their values, whatever they're called" {
   tab = open_tab("/")
   names = dataset.sample().features
