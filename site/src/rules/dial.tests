@@ -1,4 +1,4 @@
-import ./examples { data_of, formula_of }
+import ./fixtures { data_of, formula_of }
 import ./dataset { Grade }
 import ./holdout
 import ./model

@@ -1,4 +1,4 @@
-import ./examples { data_of }
+import ./fixtures { data_of }
 
 fn searches_named(queries: [Text]) -> Dataset { data_of(queries.map(it => "{it},1,0,0")) }
 

@@ -1,5 +1,5 @@
 import ./dataset
-import ./examples { formula_of }
+import ./fixtures { formula_of }
 import ./parser
 import ./recipes
 

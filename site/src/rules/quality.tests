@@ -1,6 +1,6 @@
 import random
 
-import ./examples { data_of, formula_of }
+import ./fixtures { data_of, formula_of }
 import ./holdout
 
 fn judge(rows: [Text]) -> Report { Report(formula_of("x"), data_of(rows).searches) }

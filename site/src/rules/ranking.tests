@@ -1,4 +1,4 @@
-import ./examples { data_of, formula_of }
+import ./fixtures { data_of, formula_of }
 
 fn rank(text: Str, rows: [Text]) -> Ranking {
   Ranking(formula_of(text), data_of(rows).searches[0].results)

@@ -1,4 +1,4 @@
-import ./examples { data_of, formula_of }
+import ./fixtures { data_of, formula_of }
 import ./model
 
 fn counts(text: Str, rows: [Text]) -> List<Int> {

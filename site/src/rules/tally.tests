@@ -1,4 +1,4 @@
-import ./examples { data_of }
+import ./fixtures { data_of }
 import ./holdout
 
 fn report_of(searches: List<Quality>) -> Report {

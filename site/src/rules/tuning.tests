@@ -1,7 +1,7 @@
 import random
 
 import ./dataset { Grade }
-import ./examples { data_of, formula_of }
+import ./fixtures { data_of, formula_of, two_gaps }
 import ./holdout
 import ./model
 import ./number { Number }
@@ -76,23 +76,19 @@ test "a constant that moves and comes back is left as it was written" {
   expect run.tuned.text == "1.0 * x + 4.1 * y - 1.0 * x * y" and run.changed_parts() == [3]
 }
 
-fn file_of(rows: Str) -> Dataset {
-  dataset.read("search,title,grade,x,y,z\n{rows.replace(" / ", "\n")}")
-}
-
 const weights = "1 * x + y + 1 * z"
-const two_gaps = "p,a,3,1,0,1 / p,b,0,0,2.22,0 / q,c,3,0,0,1 / q,d,0,0,2,0"
 
 test "of two round values it takes the better, and then the lower if they're as near" {
-  expect rounds_end_on(weights, file_of(two_gaps)) == "1.25 * x + y + 2.05 * z"
-  run = tune_all(weights, file_of(two_gaps))
+  data = data_of(two_gaps, features: "x,y,z")
+  expect rounds_end_on(weights, data) == "1.25 * x + y + 2.05 * z"
+  run = tune_all(weights, data)
   expect run.tuned.text == "1.2 * x + y + 2.1 * z"
   expect (run.before.tuning_mean, run.after.tuning_mean) == (0.631, 1)
 }
 
 test "of two round values that are as good, it takes the nearer" {
-  (text, data) =
-    ("0.5 * x + y + 0.5 * z", file_of(two_gaps.replace("2.22", "1.57").replace(",2,", ",1.5,")))
+  rows = two_gaps.map(it => it.replace("2.22", "1.57").replace(",2,", ",1.5,"))
+  (text, data) = ("0.5 * x + y + 0.5 * z", data_of(rows, features: "x,y,z"))
   expect rounds_end_on(text, data) == "1.08 * x + y + 1.52 * z"
   run = tune_all(text, data)
   expect run.tuned.text == "1.1 * x + y + 1.6 * z"
@@ -102,7 +98,8 @@ test "of two round values that are as good, it takes the nearer" {
 test "a constant that rounds back keeps its spelling, and one that never moved isn't rounded" {
   first = each("1.20", "1.255")
   formula = parser.parse("{first} * x + y + 1 * z", ["x", "y", "z"])
-  run = finished(formula, formula.constant_parts()[each(0, 1)..], file_of(two_gaps))
+  data = data_of(two_gaps, features: "x,y,z")
+  run = finished(formula, formula.constant_parts()[each(0, 1)..], data)
   expect run.tuned.text == "{first} * x + y + 2.1 * z" and run.changed_parts() == [4]
   expect run.before.tuning_mean == (if first == "1.20" { 0.631 } else { 0.816 })
   expect run.after.tuning_mean == 1
@@ -137,20 +134,19 @@ test "a constant isn't rounded if both values would leave the tuning mean lower 
   expect (run.before.tuning_mean, run.after.tuning_mean) == (0.852, 0.926)
 }
 
-// It has a feature that's always 1, which a formula can use without gaining a constant.
-fn with_ones(rows: Str) -> Dataset {
-  dataset.read("search,title,grade,x,y,z,one\n{rows.replace(" / ", ",1\n")},1")
-}
+// After x, y and z, this adds a feature that's always 1, which a formula can use without gaining a
+// constant.
+fn with_ones(rows: [Text]) -> Dataset { data_of(rows.map(it => "{it},1"), features: "x,y,z,one") }
 
 test "rounding passes over a value that costs a result its score, even a held-out one" {
   // With 1.2, h's result divides by zero.
-  data = holdout.apply(with_ones("{two_gaps} / h,e,0,1,-1.2,0"), each(["h"], ["none"]))
+  data = holdout.apply(with_ones(two_gaps + ["h,0,1,-1.2,0"]), each(["h"], ["none"]))
   expect tune_all("-one / ({weights})", data).tuned.text == "-one / (1.3 * x + y + 2.1 * z)"
 }
 
 test "a rounding that does harm stands, if a later one makes up for it" {
   // With 1.2 and 2.05, h's result divides by zero.
-  data = with_ones("{two_gaps} / h,e,0,1,-3.25,1")
+  data = with_ones(two_gaps + ["h,0,1,-3.25,1"])
   expect rounds_end_on("-one / ({weights})", data) == "-one / (1.25 * x + y + 2.05 * z)"
   expect tune_all("-one / ({weights})", data).tuned.text == "-one / (1.2 * x + y + 2.1 * z)"
 }
@@ -180,7 +176,9 @@ fn some_constants(formula: Formula, seed: Int) -> List<Size> {
   formula.constant_parts().filter(_ => rng.chance(0.7))
 }
 
-// This is the ticket's rule as someone would follow it by hand, taking hold of the text each time.
+// The rounds as someone would do them by hand: take hold of each ticked constant in turn and press
+// Go to best, until a round changes nothing or five have run. It also says if the fifth changed
+// any.
 fn by_hand(formula: Formula, ticked: [Size], data: Dataset) -> (Formula, Bool) {
   var text = copy formula.text
   for _ in 0..5 {
@@ -310,13 +308,13 @@ fn touchy_data(seed: Int) -> Dataset {
       (3 * rng.below(2), 90 + rng.below(50)),
     ][rng.below(6)]
     limit = Number.units(100 * hundredths) * (x + z)
-    rows.extend(["q{i},a,{grade},{x},0,{z}", "q{i},b,{3 - grade},0,{limit},0"])
+    rows.extend(["q{i},{grade},{x},0,{z}", "q{i},{3 - grade},0,{limit},0"])
     if i < 4 {
-      rows.push("h,c,0,{x},-{Number.units(11_000 + 500 * rng.below(5)) * (x + z)},{z}")
+      rows.push("h,0,{x},-{Number.units(11_000 + 500 * rng.below(5)) * (x + z)},{z}")
     }
   }
 
-  holdout.apply(with_ones(rows.join(" / ")), ["h"])
+  holdout.apply(with_ones(rows), ["h"])
 }
 
 test "rounding touches only what the rounds changed, and does no harm even where it easily could" (

@@ -1,4 +1,4 @@
-import ./examples { data_of, formula_of }
+import ./fixtures { data_of, formula_of }
 
 fn loan(text: Str, trailing: Str, leading: Str) -> Loan? {
   results = data_of(["q,0,{trailing}", "q,0,{leading}"]).searches[0].results

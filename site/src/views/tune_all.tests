@@ -1,5 +1,6 @@
 import test_tabs { BrowserTab, css, open_tab, wait }
 
+import ../rules/fixtures { csv_of, two_gaps }
 import ../rules/recipes
 import ../steps { open_csv, open_csv_and_stay_in_data, open_search, tune, two_searches }
 
@@ -78,11 +79,9 @@ test "with none held out the gain is unchecked, and each run starts from the cur
   expect not tab.is_visible("Apply") and outlook(tab) == []
 }
 
-const two_gaps = "search,title,grade,x,y,z\np,a,3,1,0,1\np,b,0,0,2.22,0\nq,c,3,0,0,1\nq,d,0,0,2,0"
-
 test "a proposal is rounded, but Go to best isn't" {
   tab = open_tab("/")
-  open_csv(tab, two_gaps)
+  open_csv(tab, csv_of(two_gaps, features: "x,y,z"))
   tab.type("Formula", "1 * x + y + 1 * z")
   tab.click("Tune all")
   tune(tab)
@@ -95,7 +94,7 @@ test "a proposal is rounded, but Go to best isn't" {
 
 test "a constant that rounds back isn't listed, if the rounded formula still gains" {
   tab = open_tab("/")
-  open_csv(tab, two_gaps)
+  open_csv(tab, csv_of(two_gaps, features: "x,y,z"))
   tab.type("Formula", "1.20 * x + y + 1 * z")
   tab.click("Tune all")
   tune(tab)
@@ -107,7 +106,7 @@ test "a constant that rounds back isn't listed, if the rounded formula still gai
 
 test "a fall that only rounding brings is counted and warned of" {
   tab = open_tab("/")
-  open_csv(tab, "{two_gaps}\nh,e,0,0,0,1\nh,f,3,0,2.07,0")
+  open_csv(tab, csv_of(two_gaps + ["h,0,0,0,1", "h,3,0,2.07,0"], features: "x,y,z"))
   tab.click("Hold out every third")
   tab.type("Formula", "1 * x + y + 1 * z")
   tab.click("Tune all")
