@@ -3,6 +3,7 @@ import ../rules/dial { Stop }
 import ../rules/number { Value }
 import ../state/scrub
 import ./gesture { Gesture }
+import ./keys
 
 const pixels_per_stop = 4.0
 
@@ -36,7 +37,7 @@ pub view Constant(part: Size, amount: Value) {
   }
 
   fn press(event: KeyEvent) {
-    if is_shortcut_arrow(event) { return }
+    if keys.is_shortcut_arrow(event) { return }
 
     direction = match event.key {
       "ArrowRight" | "ArrowUp" => 1
@@ -68,9 +69,4 @@ pub view Constant(part: Size, amount: Value) {
   >
     {number.plain(amount)}
   </span>
-}
-
-// With Alt, Ctrl or Meta, an arrow is a shortcut such as Back, and mustn't change a constant.
-pub fn is_shortcut_arrow(event: KeyEvent) -> Bool {
-  event.key.starts_with("Arrow") and (event.alt or event.ctrl or event.meta)
 }

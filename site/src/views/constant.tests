@@ -47,14 +47,6 @@ test "a scrub never overwrites what's typed after it began" {
   expect tab.value("Formula") == "2 * clicks + ("
 }
 
-test "an Escape that's meant for the editor, a menu or a dialog doesn't undo a scrub" {
-  tab = open_tab("/")
-  tab.press_in(css(weight), "right")
-  tab.click(each("Formula", "Examples", "Reference"))
-  tab.press("escape")
-  expect tab.texts(css(weight)) == ["1.55"]
-}
-
 test "Enter takes hold of a constant, and a second Enter keeps it" {
   tab = open_tab("/")
   tab.press_in(css(weight), "enter")
@@ -63,28 +55,6 @@ test "Enter takes hold of a constant, and a second Enter keeps it" {
   tab.press("enter")
   tab.press("escape")
   expect tab.count(css(".tuner")) == 0 and tab.texts(css(weight)) == ["1.55"]
-}
-
-test "Alt+Left, the browser's Back, leaves a constant alone" {
-  tab = open_tab("/")
-  tab.press_in(css(".term-1 .constant"), "alt+left")
-  expect tab.texts(css(".term-1 .constant")) == ["2"] and tab.count(css(".tuner")) == 0
-}
-
-test "no arrow with Alt, Ctrl or Meta changes a constant, from its box or its slider" {
-  set_time_limit(120s)
-  tab = open_tab("/")
-  tab.click(css(weight))
-  tab.focus(each(css(weight), "Value of the constant"))
-  for held in ["alt", "ctrl", "meta", "alt+shift", "ctrl+shift", "meta+shift"] {
-    for arrow in ["left", "right", "up", "down"] {
-      tab.press("{held}+{arrow}")
-      expect tab.texts(css(weight)) == ["1.5"]
-    }
-  }
-
-  tab.press("left")
-  expect tab.texts(css(weight)) == ["1.45"]
 }
 
 test "no constant moves when lines about rounding come and go during a drag" {

@@ -1,8 +1,8 @@
 import extra/code_view { CodeField, Mark }
-import widgets/shortcuts
 
 import ../rules/tokens { Span }
 import ../state/pad
+import ./keys
 
 pub view Editor() {
   live marks: List<Mark> = match pad.editor.mistake {
@@ -18,7 +18,7 @@ pub view Editor() {
     @text = pad.editor.text
   }
 
-  <section class="editor" on.keydown={undo_by_key(event)}>
+  <section class="editor" on.keydown={keys.run_in_editor(event)}>
     <CodeField
       id="formula"
       aria-label="Formula"
@@ -52,20 +52,6 @@ view FeatureButtons() {
       </button>
     }
   </div>
-}
-
-// The field's own Undo only knows what was typed, so its keys go to the page's. Outside the field,
-// the page hears them itself.
-fn undo_by_key(event: KeyEvent) {
-  if not event.in_text_field { return }
-
-  match shortcuts.keys_of(event) else "" {
-    "mod+z" => pad.step_back()
-    "mod+shift+z" | "mod+y" => pad.step_forward()
-    else => return
-  }
-
-  event.prevent_default()
 }
 
 // A mistake at the very end has no text of its own, so the last character is marked for it.

@@ -8,9 +8,9 @@ import ../state/focus
 import ../state/pad
 import ../state/scrub
 import ./change { Change }
-import ./constant { is_shortcut_arrow }
 import ./gesture { Gesture }
 import ./holding_out { HeldOutMark }
+import ./keys
 import ./means
 
 pub view Tuner() {
@@ -128,7 +128,7 @@ view Slider(turning: Dial) {
       on.touchstart={begin_touch(event)}
       on.touchend={end_touch()}
       on.touchcancel={end_touch()}
-      on.keydown={if is_shortcut_arrow(event) { event.prevent_default() }}
+      on.keydown={if keys.is_shortcut_arrow(event) { event.prevent_default() }}
     />
     <span>{number.plain(turning.value_at(last_stop))}</span>
   </div>

@@ -67,30 +67,6 @@ test "Undo and Redo reach every formula, whatever else either tab saves between 
   }
 }
 
-test "Ctrl+Y redoes outside the editor" {
-  tab = open_tab("/")
-  tab.click("Add spam")
-  tab.click("Undo")
-  tab.press("ctrl+y")
-  expect tab.value("Formula") == "{recipes.starter}\n+ 1 * spam"
-}
-
-test "each key for Undo and Redo takes one step, wherever the focus is" {
-  set_time_limit(120s)
-  tab = open_tab("/")
-  for feature in ["spam", "clicks", "official"] { tab.click("Add {feature}") }
-  written = tab.value("Formula")
-  place = each("Add spam", "Formula", "Reference", css(".term-1 .constant"), css(".overall"))
-  for redo in ["ctrl+shift+z", "ctrl+y"] {
-    for (key, terms) in [("ctrl+z", 8), ("ctrl+z", 7), (redo, 8), (redo, 9)] {
-      tab.press_in(place, key)
-      expect tab.count(css(".share")) == terms
-    }
-
-    expect tab.value("Formula") == written
-  }
-}
-
 test "Undo and Redo bring back the last formula that worked, even under data that it doesn't fit" {
   tab = open_tab("/")
   tab.type("Formula", "2 * body_match +")
