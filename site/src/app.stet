@@ -4,11 +4,11 @@ import widgets/tooltips
 import ./views/editor { Editor }
 import ./views/keys
 import ./views/ledger { Ledger }
+import ./views/scrub_panel { ScrubPanel }
 import ./views/searches { Searches }
 import ./views/toolbar { Toolbar }
 import ./views/top_bar { TopBar }
 import ./views/tune_all { TuneAll }
-import ./views/tuner { Tuner }
 
 const layout = [
   Pane { label: "Formula pane", least: 380 },
@@ -41,7 +41,7 @@ view SideBySide() {
         if index == 0 {
           <div class="column"><Toolbar/><Editor/><Ledger/></div>
         } else {
-          <div class="column desk"><Searches/><Tuner/><TuneAll/></div>
+          <div class="column desk"><Searches/><ScrubPanel/><TuneAll/></div>
         }
       }
     </Panes>
@@ -49,5 +49,7 @@ view SideBySide() {
 }
 
 view OneColumn() {
-  <main><div class="column"><Toolbar/><Editor/><Searches/><Ledger/><Tuner/><TuneAll/></div></main>
+  <main>
+    <div class="column"><Toolbar/><Editor/><Searches/><Ledger/><ScrubPanel/><TuneAll/></div>
+  </main>
 }

@@ -54,7 +54,9 @@ fn expect_scroll(tab: BrowserTab, from: Point, right: F64, down: F64) {
 }
 
 // The charts' heading, if they're open, and the mean.
-fn figures(tab: BrowserTab) -> List<Text> { tab.texts(css(".tuner h2")) + tab.texts(css(".mean")) }
+fn figures(tab: BrowserTab) -> List<Text> {
+  tab.texts(css(".scrub-panel h2")) + tab.texts(css(".mean"))
+}
 
 test "a swipe from a chart or the slider only scrolls, and a tap there sets the constant" {
   set_time_limit(120s)
@@ -163,7 +165,7 @@ test "a tap on a constant where its charts will open only takes hold, and the ne
   expect figures(tab) == [heading, "0.654"] and tab.is_disabled("Undo")
   expect tab.texts(css("[aria-selected=true] .query")) == ["sourdough starter"]
 
-  tab.tap(css(".tuner button", showing: "Go to best"))
+  tab.tap(css(".scrub-panel button", showing: "Go to best"))
   expect figures(tab) != [heading, "0.654"] and tab.is_enabled("Undo")
 }
 
@@ -209,7 +211,7 @@ test "while the editor has a mistake, neither a tap nor a drag takes hold of a c
   tab.type("Formula", "2 * body_match")
   tab.scroll_by(css(page), 0.0, 800.0)
   touch(tab, point_in(tab, ".constant"), offsets)
-  expect tab.count(css(".tuner")) == 1
+  expect tab.count(css(".scrub-panel")) == 1
 }
 
 test "a drag that's interrupted puts the constant back where the drag began" {

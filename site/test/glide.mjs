@@ -11,7 +11,7 @@ async function holdConstant() {
   while (!document.querySelector(".constant")) await new Promise(requestAnimationFrame)
   const enter = new KeyboardEvent("keydown", { key: "Enter", bubbles: true })
   document.querySelector(".constant").dispatchEvent(enter)
-  while (!document.querySelector(".tuner")) await new Promise(requestAnimationFrame)
+  while (!document.querySelector(".scrub-panel")) await new Promise(requestAnimationFrame)
 }
 
 async function scrollToConstant(selector, along) {
@@ -26,7 +26,7 @@ async function scrollsAbove(top) {
   return scrollY < top
 }
 
-const read = () => ({ top: scrollY, heading: document.querySelector(".tuner h2").textContent })
+const read = () => ({ top: scrollY, heading: document.querySelector(".scrub-panel h2").textContent })
 
 await withSite(async ({ send, inPage }) => {
   const phone = { width: 390, height: 800, deviceScaleFactor: 1, mobile: true }

@@ -142,5 +142,5 @@ test "a ninth term has the first one's color, in the breakdown, the sentence and
   }
 
   tab.click(css(".constant", text: "9"))
-  expect tab.texts(css(".tuner hgroup > *")) == ["9 → 9", "in 9 * spam"]
+  expect tab.texts(css(".scrub-panel hgroup > *")) == ["9 → 9", "in 9 * spam"]
 }

@@ -50,11 +50,11 @@ test "a scrub never overwrites what's typed after it began" {
 test "Enter takes hold of a constant, and a second Enter keeps it" {
   tab = open_tab("/")
   tab.press_in(css(weight), "enter")
-  expect tab.texts(css(".tuner h2")) == ["1.5 → 1.5"]
+  expect tab.texts(css(".scrub-panel h2")) == ["1.5 → 1.5"]
   tab.press("up")
   tab.press("enter")
   tab.press("escape")
-  expect tab.count(css(".tuner")) == 0 and tab.texts(css(weight)) == ["1.55"]
+  expect tab.count(css(".scrub-panel")) == 0 and tab.texts(css(weight)) == ["1.55"]
 }
 
 test "no constant moves when lines about rounding come and go during a drag" {

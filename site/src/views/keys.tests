@@ -40,7 +40,7 @@ test "an Escape that's meant for the editor, a menu or a dialog doesn't undo a s
 test "Alt+Left, the browser's Back, leaves a constant alone" {
   tab = open_tab("/")
   tab.press_in(css(".term-1 .constant"), "alt+left")
-  expect tab.texts(css(".term-1 .constant")) == ["2"] and tab.count(css(".tuner")) == 0
+  expect tab.texts(css(".term-1 .constant")) == ["2"] and tab.count(css(".scrub-panel")) == 0
 }
 
 test "no arrow with Alt, Ctrl or Meta changes a constant, from its box or its slider" {

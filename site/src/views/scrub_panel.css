@@ -11,7 +11,7 @@ hgroup p {
 }
 
 /* The means are outside the list that scrolls, and keep a gutter so as to line up with it. */
-.slider, .lanes, .tuner > .lane { overflow-y: auto; scrollbar-gutter: stable; scrollbar-width: thin; }
+.slider, .lanes, .scrub-panel > .lane { overflow-y: auto; scrollbar-gutter: stable; scrollbar-width: thin; }
 .lanes { max-height: 28dvh; }
 
 .slider, .lane {
@@ -43,7 +43,7 @@ hgroup p {
 .name[aria-pressed=true] { color: var(--primary-text); font-weight: 600; }
 
 .lane:nth-child(odd) svg { background: var(--desk); }
-.tuner > .lane { font-weight: 700; }
+.scrub-panel > .lane { font-weight: 700; }
 .lanes + .lane { border-top: 1px solid var(--border); }
 
 .lane svg {

@@ -9,7 +9,7 @@ test "more freshness helps the news, and hurts the rest" with test_tabs {
   tab = open_tab("/")
   tab.click(css(weight))
   tab.type("Value of the constant", "60")
-  expect tab.texts(css(".tuner hgroup > *")) == ["1.5 → 3", "in 3 * decay(age_days, 90)"]
+  expect tab.texts(css(".scrub-panel hgroup > *")) == ["1.5 → 3", "in 3 * decay(age_days, 90)"]
   expect tab.texts(css(".lane .now"))
     == ["0.337", "0.690", "0.353", "0.849", "0.443", "0.609", "0.547"]
   expect tab.texts(css(".lane .change"))
@@ -19,7 +19,7 @@ test "more freshness helps the news, and hurts the rest" with test_tabs {
   expect tab.attribute(css(".lane:first-child line"), "x1") == "60"
 
   tab.click("Keep")
-  expect tab.count(css(".tuner")) == 0 and tab.texts(css(".mean")) == ["0.547"]
+  expect tab.count(css(".scrub-panel")) == 0 and tab.texts(css(".mean")) == ["0.547"]
 }
 
 test "each chart is drawn from its own search, to one scale" with test_tabs {
@@ -53,8 +53,8 @@ test "the means share a scale of their own, which leaves out zero" with test_tab
   tab.type("Formula", "body_match + 0.5 * title_match")
   tab.click(css(".constant"))
   tab.type("Value of the constant", "1")
-  expect tab.texts(css(".tuner h2")) == ["0.5 → 0.02"]
-  expect tab.texts(css(".tuner > .lane .change")) == ["+0.214", "+0.111"]
+  expect tab.texts(css(".scrub-panel h2")) == ["0.5 → 0.02"]
+  expect tab.texts(css(".scrub-panel > .lane .change")) == ["+0.214", "+0.111"]
   expect (height(tab, first_mean, 1), height(tab, second_mean, 1)) == (100, 51)
 
   // At zero they change by +0.242, which is cut off, and +0.154.
@@ -72,7 +72,7 @@ test "a fall in the held-out mean can be what fills the means' scale" with test_
   tab.type("Formula", "2 * x + y")
   tab.click(css(".constant"))
   tab.type("Value of the constant", "1")
-  expect tab.texts(css(".tuner > .lane .change")) == ["+0.184", "−0.369"]
+  expect tab.texts(css(".scrub-panel > .lane .change")) == ["+0.184", "−0.369"]
   expect (height(tab, first_mean, 1), height(tab, second_mean, 1)) == (49, -100)
 }
 
@@ -83,7 +83,8 @@ test "the means' scale is never under 0.01" with test_tabs {
   tab.type("Formula", "2 * x + y")
   tab.press_in(css(".constant"), "enter")
   tab.type("Value of the constant", "1")
-  expect tab.texts(css(".tuner > .lane .change")) == ["+0.007"] and height(tab, first_mean, 1) == 70
+  expect tab.texts(css(".scrub-panel > .lane .change")) == ["+0.007"]
+    and height(tab, first_mean, 1) == 70
 }
 
 test "a chart can be clicked, and the constant put back" with test_tabs {
@@ -100,19 +101,19 @@ test "only a mouse's left button takes hold or drags on a chart, and only while 
   tab = open_tab("/")
   chart = css(".lane:first-child svg")
   tab.right_click(css(three))
-  expect tab.count(css(".tuner")) == 0
+  expect tab.count(css(".scrub-panel")) == 0
   tab.click(css(three))
   tab.right_click(chart)
-  expect tab.texts(css(".mean, .tuner h2")) == ["0.654", "3 → 3"]
+  expect tab.texts(css(".mean, .scrub-panel h2")) == ["0.654", "3 → 3"]
 
   tab.point_at(chart, 20, 0)
   tab.pointer_down()
-  expect tab.texts(css(".mean, .tuner h2")) == ["0.682", "3 → 2"]
+  expect tab.texts(css(".mean, .scrub-panel h2")) == ["0.682", "3 → 2"]
   tab.point_at(chart, 45, 0)
-  expect tab.texts(css(".mean, .tuner h2")) == ["0.565", "3 → 4.5"]
+  expect tab.texts(css(".mean, .scrub-panel h2")) == ["0.565", "3 → 4.5"]
   tab.pointer_up()
   tab.point_at(chart, 80, 0)
-  expect tab.texts(css(".mean, .tuner h2")) == ["0.565", "3 → 4.5"]
+  expect tab.texts(css(".mean, .scrub-panel h2")) == ["0.565", "3 → 4.5"]
 
   tab.click("Undo")
   expect tab.value("Formula") == recipes.starter and tab.is_disabled("Undo")
@@ -123,10 +124,10 @@ test "moving on to another constant keeps the first" with test_tabs {
   tab.click(css(weight))
   tab.type("Value of the constant", "60")
   tab.press_in(css(three), "left")
-  expect tab.texts(css(".tuner h2")) == ["3 → 2.9"]
+  expect tab.texts(css(".scrub-panel h2")) == ["3 → 2.9"]
   tab.click("Undo")
   expect tab.texts(css(three)) == ["3"] and tab.texts(css(weight)) == ["3"]
-  expect tab.count(css(".tuner")) == 0
+  expect tab.count(css(".scrub-panel")) == 0
 }
 
 test "the best value is one click away" with test_tabs {
@@ -139,7 +140,7 @@ test "the best value is one click away" with test_tabs {
 test "the heading quotes the constant's term with its sign" with test_tabs {
   tab = open_tab("/")
   tab.click(css(".term-5 .constant", text: "2"))
-  expect tab.texts(css(".tuner hgroup p")) == ["in - if spam > 0.6 then 2 else 0"]
+  expect tab.texts(css(".scrub-panel hgroup p")) == ["in - if spam > 0.6 then 2 else 0"]
 }
 
 test "a constant that's a whole term is its own heading, and a chart's name opens its search"
@@ -147,7 +148,7 @@ test "a constant that's a whole term is its own heading, and a chart's name open
   tab = open_tab("/")
   tab.type("Formula", "spam + 2 + clicks")
   tab.click(css(".constant"))
-  expect tab.texts(css(".tuner hgroup p")) == ["in 2"]
+  expect tab.texts(css(".scrub-panel hgroup p")) == ["in 2"]
   tab.click(css(".lane .name", text: "renew passport"))
   expect tab.texts(css(".picked")) == ["Adult passport renewal"]
 }
@@ -171,7 +172,7 @@ test "Go to best doesn't win by setting results aside, though scrubbing by hand 
   tab.type("Formula", "title_match + 0.01 * sqrt(1 - spam)")
   tab.click(css(".constant", text: "1"))
   tab.type("Value of the constant", "2")
-  expect tab.texts(css(".tuner h2")) == ["1 → 0.1"]
+  expect tab.texts(css(".scrub-panel h2")) == ["1 → 0.1"]
   expect tab.texts(css(".mean, .unscored")) == ["0.684", "13 of 48 set aside"]
 
   tab.click("Go to best (1.05)")
@@ -198,11 +199,11 @@ test "Go to best judges by the tuning mean, and each mean has a chart" with test
   tab.click("Hold out every third")
   tab.click(css(weight))
   expect tab.texts(css(".lane:has(.held-out) .name")) == ["renew passport", "python sort list"]
-  expect tab.texts(css(".tuner > .lane > :is(b, .now)"))
+  expect tab.texts(css(".scrub-panel > .lane > :is(b, .now)"))
     == ["Tuning mean", "0.648", "Held-out mean", "0.667"]
 
   tab.click("Go to best (0.55)")
-  expect tab.texts(css(".tuner > .lane .now")) == tab.texts(css(".mean"))
+  expect tab.texts(css(".scrub-panel > .lane .now")) == tab.texts(css(".mean"))
   expect tab.texts(css(".mean"))[0] == "0.676"
 }
 
@@ -229,7 +230,7 @@ test "holding out or releasing a search, in any tab, ends a scrub as Keep does" 
     tab.press_in(css(weight), "right")
     holder.click(button)
     tab.press("escape")
-    expect tab.count(css(".tuner")) == 0 and tab.texts(css(weight)) == [kept]
+    expect tab.count(css(".scrub-panel")) == 0 and tab.texts(css(weight)) == [kept]
   }
 
   tab.click("Undo")
@@ -249,7 +250,7 @@ test "with 50 searches, both means' charts are in sight, and line up with the re
   tab.press_in(css(".constant"), "enter")
 
   first = tab.bounding_box(css(".lane:first-child svg"))
-  charts = tab.bounding_boxes(css(".tuner > .lane svg"))
+  charts = tab.bounding_boxes(css(".scrub-panel > .lane svg"))
   expect charts.size == 2
   for chart in charts {
     expect chart.y > 0.0 and chart.y + chart.height <= F64(height)

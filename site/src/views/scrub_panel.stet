@@ -13,7 +13,7 @@ import ./holding_out { HeldOutMark }
 import ./keys
 import ./means
 
-pub view Tuner() {
+pub view ScrubPanel() {
   if scrub.current is some(turning) { <Sweep turning={turning}/> }
 }
 
@@ -33,7 +33,7 @@ view Sweep(turning: Dial) {
     if event.touch or event.pen or event.click_count < 2 { scrub.move_to(F64(@best)) }
   }
 
-  <section class="tuner dock" aria-label="Scrubbing">
+  <section class="scrub-panel dock" aria-label="Scrubbing">
     <header>
       <Heading turning={turning}/>
       <button class="small" data-allow-double-press="" on.click={go_to_best(event)}>
