@@ -22,10 +22,8 @@ hgroup p {
   text-align: end;
 }
 
-/* The thumb's middle lines up with the charts, so the track overhangs them by half a thumb. */
 .slider { min-height: 1.75rem; color: var(--muted-foreground); }
-.slider input { width: calc(100% + 16px); max-width: none; margin: 0 -8px; }
-.slider span:last-child, .lane > b { text-align: start; }
+.lane > b { text-align: start; }
 
 .label { display: flex; flex-wrap: wrap; align-items: center; column-gap: 0.25rem; }
 
@@ -42,18 +40,6 @@ hgroup p {
 .name:hover, .name:focus-visible { text-decoration: underline; }
 .name[aria-pressed=true] { color: var(--primary-text); font-weight: 600; }
 
-.lane:nth-child(odd) svg { background: var(--desk); }
+.lane:nth-child(odd) :global(svg) { background: var(--desk); }
 .scrub-panel > .lane { font-weight: 700; }
 .lanes + .lane { border-top: 1px solid var(--border); }
-
-.lane svg {
-  width: 100%;
-  height: clamp(1.25rem, 3.6dvh, 2.75rem);
-  cursor: ew-resize;
-  touch-action: pan-y;
-  user-select: none;
-}
-
-polygon { fill: currentColor; opacity: 0.7; }
-.axes { stroke: var(--input); stroke-width: 0.5px; vector-effect: non-scaling-stroke; }
-line { stroke: var(--foreground); stroke-width: 1.5px; vector-effect: non-scaling-stroke; }
