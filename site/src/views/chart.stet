@@ -3,23 +3,18 @@
 import ../rules/dial { last_stop }
 import ../rules/quality { Quality }
 import ../state/scrub
-import ./gesture { Gesture }
+import ./gesture { Gesture, Intent }
 
 pub view Chart(changes: List<Quality>, start: Size, tallest: Quality) {
   var gesture = Gesture()
-  var pressed_at = 0.0  // A click's own position is rounded to a pixel.
   live gains = outline(changes.map(it => max(it, 0)), tallest)
   live losses = outline(changes.map(it => min(it, 0)), tallest)
 
-  fn press(event: PointerEvent) {
-    @gesture.press(event)
-    @pressed_at = position_of(event)
-    follow(event)
-  }
-
-  fn follow(event: PointerEvent) {
-    @gesture.follow(event)
-    if @gesture.is_drag_by(event.id) { scrub.move_to(position_of(event)) }
+  fn respond(intent: Intent) {
+    match intent {
+      :tap(spot) | :begin_drag(spot) | :drag(spot) => scrub.move_to(spot.along * F64(last_stop))
+      :cancel_drag | :nothing => {}
+    }
   }
 
   <svg
@@ -27,11 +22,11 @@ pub view Chart(changes: List<Quality>, start: Size, tallest: Quality) {
     preserveAspectRatio="none"
     role="presentation"
     aria-hidden="true"
-    on.pointerdown={press(event)}
-    on.pointermove={follow(event)}
-    on.pointerup={@gesture.lift()}
-    on.pointercancel={@gesture.cancel()}
-    on.click={if @gesture.end_as_tap() { scrub.move_to(@pressed_at) }}
+    on.pointerdown={respond(@gesture.pointer_down(event))}
+    on.pointermove={respond(@gesture.pointer_move(event))}
+    on.pointerup={@gesture.pointer_up()}
+    on.pointercancel={respond(@gesture.cancel())}
+    on.click={respond(@gesture.finish())}
   >
     <path class="axes" d="M0 0H{last_stop}M{start} -100V100"/>
     <polygon class="gain" points={@gains}/>
@@ -39,8 +34,6 @@ pub view Chart(changes: List<Quality>, start: Size, tallest: Quality) {
     <line x1={scrub.stop} x2={scrub.stop} y1="-100" y2="100"/>
   </svg>
 }
-
-fn position_of(event: PointerEvent) -> F64 { event.x / event.width * F64(last_stop) }
 
 // The scale that some charts share, from their figures at each stop. It leaves out zero, where a
 // half-life or a divisor sets every result aside, and would flatten all the rest.

@@ -2,7 +2,7 @@
 import ../rules/dial { Stop }
 import ../rules/number { Value }
 import ../state/scrub
-import ./gesture { Gesture }
+import ./gesture { Gesture, Intent }
 import ./keys
 
 const pixels_per_stop = 4.0
@@ -17,26 +17,24 @@ pub view Constant(part: Size, amount: Value) {
     @first_stop = scrub.stop
   }
 
-  fn grab(event: PointerEvent) {
-    @gesture.press(event)
-    if @gesture.is_drag() { take_hold() }
+  fn drag_by(pixels: F64) {
+    if @is_open { scrub.move_to(F64(@first_stop) + pixels / pixels_per_stop) }
   }
 
-  fn drag(event: PointerEvent) {
-    was_drag = @gesture.is_drag()
-    @gesture.follow(event)
-    if @gesture.is_drag() and not was_drag { take_hold() }
-    if @is_open and @gesture.is_drag_by(event.id) {
-      scrub.move_to(F64(@first_stop) + (event.client_x - @gesture.start_x) / pixels_per_stop)
+  fn respond(intent: Intent) {
+    match intent {
+      :tap(_) => take_hold()
+      :begin_drag(spot) => {
+        take_hold()
+        drag_by(spot.moved)
+      }
+      :drag(spot) => drag_by(spot.moved)
+      :cancel_drag => drag_by(0.0)
+      :nothing => {}
     }
   }
 
-  fn cancel_drag() {
-    if @is_open and @gesture.is_drag() { scrub.move_to(F64(@first_stop)) }
-    @gesture.cancel()
-  }
-
-  fn press(event: KeyEvent) {
+  fn scrub_by_key(event: KeyEvent) {
     if keys.is_shortcut_arrow(event) { return }
 
     direction = match event.key {
@@ -60,12 +58,12 @@ pub view Constant(part: Size, amount: Value) {
     aria-label="Constant"
     aria-valuenow={F64(amount)}
     aria-disabled={not scrub.is_allowed}
-    on.pointerdown={grab(event)}
-    on.pointermove={drag(event)}
-    on.pointerup={@gesture.lift()}
-    on.pointercancel={cancel_drag()}
-    on.click={if @gesture.end_as_tap() { take_hold() }}
-    on.keydown={press(event)}
+    on.pointerdown={respond(@gesture.pointer_down(event))}
+    on.pointermove={respond(@gesture.pointer_move(event))}
+    on.pointerup={@gesture.pointer_up()}
+    on.pointercancel={respond(@gesture.cancel())}
+    on.click={respond(@gesture.finish())}
+    on.keydown={scrub_by_key(event)}
   >
     {number.plain(amount)}
   </span>
