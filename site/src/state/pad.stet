@@ -28,6 +28,9 @@ pub live has_own_data = @own_csv is not none
 pub live roles: List<Role> = if @held_out.is_empty() { [:tuning] } else { [:tuning, :held_out] }
 
 pub var editor = @saved.value.draft(@data.features)
+
+// While the editor has a mistake, `formula` is an older one than its text.
+pub live has_mistake = @editor.mistake is not none
 pub live formula = @editor.formula
 pub live report = Report(@formula, @data.searches)
 

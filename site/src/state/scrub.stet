@@ -12,10 +12,8 @@ pub live current = if @opened_in_epoch == changes.scrub_epoch { @opened } else {
 
 // While the editor has a mistake, the drawn formula is an older one, and scrubbing that would
 // overwrite what's been typed since.
-pub live is_allowed = pad.editor.mistake is none
-
 pub fn open(part: Size) {
-  if not @is_allowed or @current?.part == part { return }
+  if pad.has_mistake or @current?.part == part { return }
   found = dial.for_part(pad.formula, part) else return
   pad.end_step()
   @stop = found.start

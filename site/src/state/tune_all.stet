@@ -13,7 +13,7 @@ var unticked_in_epoch = 0
 live unticked = if @unticked_in_epoch == changes.ticks_epoch { @last_unticked } else { [] }
 
 // While the editor has a mistake, the formula in use is an older one, which mustn't be tuned.
-pub live constants = if pad.editor.mistake is none { pad.formula.constant_parts() } else { [] }
+pub live constants: List<Size> = if pad.has_mistake { [] } else { pad.formula.constant_parts() }
 pub live ticked = @constants.filter(part => not @unticked.has(part))
 
 pub type Stage = ready | running(Run) | proposed(Run) | nothing_to_change | outdated | no_worker

@@ -1,6 +1,7 @@
 // A number in the drawn formula, which is scrubbed by dragging it or with the arrow keys.
 import ../rules/dial { Stop }
 import ../rules/number { Value }
+import ../state/pad
 import ../state/scrub
 import ./gesture { Gesture, Intent }
 import ./keys
@@ -57,7 +58,7 @@ pub view Constant(part: Size, amount: Value) {
     tabindex="0"
     aria-label="Constant"
     aria-valuenow={F64(amount)}
-    aria-disabled={not scrub.is_allowed}
+    aria-disabled={pad.has_mistake}
     on.pointerdown={respond(@gesture.pointer_down(event))}
     on.pointermove={respond(@gesture.pointer_move(event))}
     on.pointerup={@gesture.pointer_up()}

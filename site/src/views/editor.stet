@@ -23,14 +23,14 @@ pub view Editor() {
       id="formula"
       aria-label="Formula"
       aria-describedby="mistake"
-      aria-invalid={pad.editor.mistake is not none}
+      aria-invalid={pad.has_mistake}
       language="python"
       marks={@marks}
       value={edit @text}
       on.input={pad.type_text(value)}
     />
     // A mistake takes the buttons' place, so that the breakdown doesn't jump at each keystroke.
-    if pad.editor.mistake is none or pad.editor.text.is_blank() { <FeatureButtons/> }
+    if not pad.has_mistake or pad.editor.text.is_blank() { <FeatureButtons/> }
     <p id="mistake" role="status">
       if pad.editor.mistake is some(mistake) {
         "Line {@marks[0].line}: {mistake.message}"

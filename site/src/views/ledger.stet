@@ -4,19 +4,18 @@ import ../rules/rounding
 import ../rules/score
 import ../state/focus { Pick }
 import ../state/pad
-import ../state/scrub
 import ./annotated { Annotated }
 import ./comparison { Advantage, Explanation, Tug }
 
 pub view Ledger() {
   live tiny_counts = rounding.count_by_term(pad.formula, pad.data.searches)
 
-  <section class="ledger" aria-label="Breakdown" class.stale={pad.editor.mistake is not none}>
+  <section class="ledger" aria-label="Breakdown" class.stale={pad.has_mistake}>
     for pick in focus.picks {
       <h2 class="pick-{pick.letter.name}">
         <span class="letter">{pick.letter.name}</span>
         <span class="picked">{pick.title}</span>
-        if pick.letter == :a and scrub.is_allowed {
+        if pick.letter == :a and not pad.has_mistake {
           <span class="hint">"↔ Drag any boxed number to tune it"</span>
         }
       </h2>

@@ -112,7 +112,7 @@ view SetAside(row: Size) {
 view FallbackOffer(part: Size, feature: Str) {
   live median = pad.data.median(feature)
 
-  if pad.editor.mistake is none and @median is some(middle) {
+  if not pad.has_mistake and @median is some(middle) {
     <button
       class="link offer"
       on.click={pad.replace_text(pad.formula.text_with_fallback(part, middle))}

@@ -19,7 +19,7 @@ pub view TopBar() {
     <div class="row">
       <button
         class="small"
-        disabled={pad.is_at_baseline or pad.editor.mistake is not none}
+        disabled={pad.is_at_baseline or pad.has_mistake}
         data-tip="Measure later changes against this formula"
         on.click={pad.pin_baseline()}
       >

@@ -79,7 +79,7 @@ view Status() {
     </p>
     :ready => {}
   }
-  if pad.editor.mistake is not none {
+  if pad.has_mistake {
     <p>"It can't start while the formula has a mistake."</p>
   } else if tune_all.constants.is_empty() {
     <p>"This formula has no constants to tune."</p>
