@@ -74,13 +74,13 @@ view Sweep(turning: Dial) {
 }
 
 view Heading(turning: Dial) {
-  live term = pad.formula.terms.first_where(it => it.part >= turning.part)
+  live term = pad.formula.terms[pad.formula.term_of(turning.part)]
 
   <hgroup>
     <h2>
       "{number.plain(turning.value_at(turning.start))} → {number.plain(turning.value_at(scrub.stop))}"
     </h2>
-    if @term is some(it) { <p>"in {pad.formula.quote_term(it)}"</p> }
+    <p>"in {pad.formula.quote_term(@term)}"</p>
   </hgroup>
 }
 
