@@ -78,7 +78,7 @@
   text-transform: uppercase;
 }
 
-/* So has each term. */
+/* So has each term. term_colors.stet says how many colors there are. */
 .term-0 { --term: #6ea8e6; }
 .term-1 { --term: #62c6bd; }
 .term-2 { --term: #a5ce62; }

@@ -1,6 +1,7 @@
 // A bar for each result, with a colored stretch for each term. What a term adds goes to the right
 // of a zero line, and what it takes away goes to the left.
 import ../rules/number { Number }
+import ./term_colors { color_of }
 
 // How far a search's bars reach on each side of zero. They share it, so lengths can be compared.
 pub type Scale { below: F64, above: F64 }
@@ -37,7 +38,7 @@ pub view Bar(shares: List<Number>, scale: Scale) {
 
   <svg class="bar" viewBox="0 0 100 10" preserveAspectRatio="none" aria-hidden="true">
     for i, stretch in stretches(shares, scale) key i {
-      <rect class="term-{i % 8}" x={stretch.left} width={stretch.width} y="1" height="8"/>
+      <rect class="term-{color_of(i)}" x={stretch.left} width={stretch.width} y="1" height="8"/>
     }
     <line x1={zero} x2={zero} y1="-1" y2="11"/>
   </svg>

@@ -4,6 +4,7 @@ import ../rules/number { Number }
 import ../rules/what_if
 import ../state/focus { Letter, Pick }
 import ../state/pad
+import ./term_colors { color_of }
 
 pub view Explanation(a: Pick, b: Pick) {
   <p class="explanation">
@@ -75,7 +76,7 @@ view Name(letter: Letter) {
 }
 
 view Quote(term: Size) {
-  <code class="term-{term % 8}">{pad.formula.quote_term(pad.formula.terms[term])}</code>
+  <code class="term-{color_of(term)}">{pad.formula.quote_term(pad.formula.terms[term])}</code>
 }
 
 // Says which result a term favors, and by how much.

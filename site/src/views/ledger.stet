@@ -6,6 +6,7 @@ import ../state/focus { Pick }
 import ../state/pad
 import ./annotated { Annotated }
 import ./comparison { Advantage, Explanation, Tug }
+import ./term_colors { color_of }
 
 pub view Ledger() {
   live tiny_counts = rounding.count_by_term(pad.formula, pad.data.searches)
@@ -40,7 +41,7 @@ pub view Ledger() {
 view TermLine(index: Size, term: Term, tiny_count: Int) {
   live has_failed = focus.picks.any(pick => pick.breakdown.outcomes[term.part] is :failed(_))
 
-  <li class="line term-{index % 8}" class.failing={@has_failed}>
+  <li class="line term-{color_of(index)}" class.failing={@has_failed}>
     <div class="signed">
       <span class="sign">
         if term.is_subtracted { "−" } else { "+" }
