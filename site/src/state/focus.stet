@@ -2,7 +2,7 @@
 import ../rules/gap { Gap }
 import ../rules/outcomes
 import ../rules/ranking { Ranking }
-import ../rules/rounding
+import ../rules/tiny_values
 import ../rules/score { Breakdown }
 import ./changes
 import ./pad
@@ -66,7 +66,7 @@ fn pick(letter: Letter, row: Size) -> Pick {
   breakdown = @ranked.breakdowns[row]
   parts_in_use = outcomes.parts_in_use(pad.formula, breakdown.outcomes)
   found = @search.results[row]
-  tiny_parts = rounding.tiny_parts(pad.formula, found, breakdown.outcomes)
+  tiny_parts = tiny_values.tiny_parts(pad.formula, found, breakdown.outcomes)
   Pick { letter, row, title: found.title, breakdown, parts_in_use, tiny_parts }
 }
 

@@ -3,7 +3,7 @@ import test_tabs { BrowserTab, css, open_tab }
 import ../rules/dataset
 import ../rules/model { Note, Sheet }
 import ../rules/parser
-import ../rules/rounding
+import ../rules/tiny_values
 import ../rules/score { Breakdown }
 import ../steps { open_csv }
 
@@ -33,7 +33,7 @@ test "a random formula is read, worked out and labeled as the model says" (seed:
     (breakdown, expected) = (Breakdown(read, found.features), Sheet(terms, found))
     worked = breakdown.outcomes
     in_use = outcomes.parts_in_use(read, worked)
-    tiny = rounding.tiny_parts(read, found, worked)
+    tiny = tiny_values.tiny_parts(read, found, worked)
     expect read.terms.flat_map(term => notes_from(term.part, read, worked, in_use, tiny))
       == expected.notes
     expect read.terms.map(term => score.share_of(term, worked)) == expected.shares

@@ -1,6 +1,6 @@
 // The formula worked out for the selected results, a term to a line, down to their scores.
 import ../rules/formula { Term }
-import ../rules/rounding
+import ../rules/tiny_values
 import ../rules/score
 import ../state/focus { Pick }
 import ../state/pad
@@ -9,7 +9,7 @@ import ./comparison { Advantage, Explanation, Tug }
 import ./term_colors { color_of }
 
 pub view Ledger() {
-  live tiny_counts = rounding.count_by_term(pad.formula, pad.data.searches)
+  live tiny_counts = tiny_values.count_by_term(pad.formula, pad.data.searches)
 
   <section class="ledger" aria-label="Breakdown" class.stale={pad.has_mistake}>
     for pick in focus.picks {

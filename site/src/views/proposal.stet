@@ -8,7 +8,7 @@ import ../state/pad
 import ./change { Change }
 import ./means { Counts }
 
-pub view Verdict(run: Run) {
+pub view ProposalSummary(run: Run) {
   <p>"It proposes to change {run.changed_parts().size.with_noun("constant", "constants")}."</p>
   if pad.held_out.is_empty() {
     <p class="unchecked">"The gain is unchecked, since no search is held out."</p>

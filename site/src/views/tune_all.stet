@@ -6,7 +6,7 @@ import ../rules/tuning { Run, max_rounds }
 import ../state/pad
 import ../state/scrub
 import ../state/tune_all
-import ./proposal { InTerm, Proposal, Verdict }
+import ./proposal { InTerm, Proposal, ProposalSummary }
 
 pub view TuneAllButton() {
   fn open() {
@@ -70,7 +70,7 @@ view Buttons() {
 
 view Status() {
   match tune_all.stage {
-    :proposed(run) => <Verdict run={run}/>
+    :proposed(run) => <ProposalSummary run={run}/>
     :running(_) => <p>"Tuning. The formula stays as it is for now."</p>
     :nothing_to_change => <p>"There's nothing to change."</p>
     :no_worker => <p class="loss">"The page couldn't load what it needs to tune. Start again."</p>
