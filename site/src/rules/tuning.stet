@@ -1,18 +1,17 @@
-// A run of Tune all, which presses Go to best for each ticked constant in turn, round after round,
-// and then rounds those that it changed. It goes a constant at a time, so that the page can show
-// its progress.
+// A run of Tune all, which presses Go to best for each ticked constant in turn, round after round.
+// It goes a constant at a time, so that the page can show its progress. proposal_rounding.stet then
+// rounds those that it changed.
 import ./dataset { Dataset }
 import ./dial { Dial }
 import ./formula { Formula }
-import ./no_peeking {
-  are_judged_alike, go_to_best_ignores_held_out_grades, is_regraded, reports_agree,
-}
+import ./no_peeking/in_go_to_best { go_to_best_ignores_held_out_grades }
+import ./no_peeking/in_reports { are_judged_alike, is_regraded, reports_agree }
 import ./number { Value }
 import ./quality { Report, is_report_on }
 import ./round_values
 import ./score { Breakdown }
 
-part tuning_proofs
+part proposal_rounding, no_peeking/in_tune_all
 
 pub const max_rounds = 5
 
@@ -102,95 +101,4 @@ fn Progress.next(self, is_changed: Bool, round_size: Size) -> Progress {
 // A constant that moved and then came back isn't one of these.
 pub fn Run.changed_parts(self) -> List<Size> {
   @ticked.filter(part => @tuned.parts[part].step != @original.parts[part].step)
-}
-
-spec fn Run.is_changed(self, part: Size) -> Bool {
-  @ticked.has(part)
-    and part < @tuned.parts.size
-    and part < @original.parts.size
-    and @tuned.parts[part].step != @original.parts[part].step
-}
-
-// A formula that's being rounded. Unlike a Run's, it can be worse than the original.
-data Trial { formula: Formula, report: Report }
-
-// One rounding can make up for the harm of an earlier one, so no value is passed over unless the
-// formula would otherwise end up gaining nothing, or losing a score.
-fn Run.rounded(self) -> Run {
-  plain = @round_each(@changed_parts(), is_careful: false)
-  kept = if @is_worthwhile(plain.report) {
-    plain
-  } else {
-    @round_each(@changed_parts(), is_careful: true)
-  }
-
-  Run { ..self, tuned: kept.formula, after: kept.report }
-}
-
-fn Run.is_worthwhile(self, report: Report) -> Bool {
-  report.tuning_mean > @before.tuning_mean and report.keeps_scores_of(@before)
-}
-
-fn Run.round_each(self, parts: [Size], is_careful: Bool) -> Trial {
-  proved require every part in parts { @is_changed(part) }
-  claim is_report_on(result.report, result.formula, @data.searches)
-  claim if is_careful and @is_worthwhile(@after) { @is_worthwhile(result.report) }
-  claim trial_after(self, parts, is_careful) == some(result)
-
-  var trial = Trial { formula: @tuned, report: @after }
-  for done, part in parts {
-    invariant trial_after(self, parts[..done], is_careful) == some(trial)
-
-    trial = @round_one(trial, part, is_careful)
-  }
-
-  trial
-}
-
-// The constant stays if it's round already, or if both of its round values are passed over.
-fn Run.round_one(self, trial: Trial, part: Size, is_careful: Bool) -> Trial {
-  proved require @is_changed(part)
-
-  [nearer, farther] = round_values.around(trial.formula.constant(part)) else return trial
-  (near, far) = (@trial_of(trial.formula, part, nearer), @trial_of(trial.formula, part, farther))
-  (best, other) = if far.report.tuning_mean > near.report.tuning_mean {
-    (far, near)
-  } else {
-    (near, far)
-  }
-
-  if not is_careful or @is_worthwhile(best.report) { return best }
-  if @is_worthwhile(other.report) { other } else { trial }
-}
-
-fn Run.trial_of(self, formula: Formula, part: Size, value: Value) -> Trial {
-  // Rounding rewrites only a constant that the rounds changed.
-  proved require @is_changed(part)
-
-  changed = @take_hold(formula, part).formula_with(value, @data.features)
-  Trial { formula: changed, report: Report(changed, @data.searches) }
-}
-
-// Two runs whose data differ only in held-out grades take the same step, and so end the same.
-pub proof fn tune_all_ignores_held_out_grades(a: Run, b: Run) {
-  require are_in_step(a, b), not a.is_finished()
-  claim if a.after_next_constant() returns one and b.after_next_constant() returns other {
-    are_in_step(one, other)
-  }
-
-  if dial.for_part(a.tuned, a.ticked[a.progress.done]) is some(taken) {
-    go_to_best_ignores_held_out_grades(taken.spelled_as_in(a.original), a.data, b.data)
-  }
-
-  if a.after_go_to_best() returns one and b.after_go_to_best() returns other {
-    rounding_ignores_held_out_grades(one, other)
-  }
-}
-
-spec fn are_in_step(a: Run, b: Run) -> Bool {
-  is_regraded(a.data, b.data)
-    and a.ticked == b.ticked
-    and a.progress == b.progress
-    and a.original == b.original
-    and a.tuned == b.tuned
 }

@@ -1,9 +1,9 @@
-// Held-out searches are only a check if tuning can't see their grades. This proves that it can't,
-// by comparing two sets of data that differ in nothing else.
-import ./dataset { Dataset }
-import ./dial { Dial, last_stop }
-import ./formula { Formula }
-import ./quality { Report, total_of }
+// Held-out searches are only a check if tuning can't see their grades. This folder proves that it
+// can't, by comparing two sets of data that differ in nothing else. The first step, here, is that
+// they agree in all that tuning reads of a report.
+import ../dataset { Dataset }
+import ../formula { Formula }
+import ../quality { Report, total_of }
 
 // A held-out search's results have the same features in both, and may have any grades.
 pub spec fn is_regraded(a: Dataset, b: Dataset) -> Bool {
@@ -18,34 +18,6 @@ pub spec fn is_regraded(a: Dataset, b: Dataset) -> Bool {
           identical(one.results[row].features, other.results[row].features)
         }
     }
-}
-
-pub proof fn go_to_best_ignores_held_out_grades(dial: Dial, a: Dataset, b: Dataset) {
-  require is_regraded(a, b)
-  claim if dial.sweep(a) returns one and dial.sweep(b) returns other {
-    dial.best_stop(one) == dial.best_stop(other)
-  }
-
-  if dial.sweep(a) returns one and dial.sweep(b) returns other {
-    prove every stop in 0..=last_stop { are_judged_alike(one[stop], other[stop]) } by {
-      reports_agree(dial.formula_at(stop, a.features), a, b)
-    }
-
-    same_choice(dial, one, other)
-  }
-}
-
-// Each one's best stop is open to the other, which would have taken it if it were better.
-proof fn same_choice(dial: Dial, one: [Report], other: [Report]) {
-  require one.size == other.size == last_stop + 1
-  require one.all(it => it.set_aside.size == one[0].set_aside.size)
-  require other.all(it => it.set_aside.size == other[0].set_aside.size)
-  require every stop in 0..=last_stop { are_judged_alike(one[stop], other[stop]) }
-  claim dial.best_stop(one) == dial.best_stop(other)
-
-  (first, second) = (dial.best_stop(one), dial.best_stop(other))
-  prove other[first].keeps_scores_of(other[dial.start])
-  prove one[second].keeps_scores_of(one[dial.start])
 }
 
 // This is all that Go to best and rounding read.

@@ -1,5 +1,29 @@
-// The lemmas which show that rounding, like the rounds, can't see a held-out grade.
+// Proves that Tune all can't see a held-out grade, in its rounds or in rounding its proposal.
 part of tuning
+
+// Two runs whose data differ only in held-out grades take the same step, and so end the same.
+pub proof fn tune_all_ignores_held_out_grades(a: Run, b: Run) {
+  require are_in_step(a, b), not a.is_finished()
+  claim if a.after_next_constant() returns one and b.after_next_constant() returns other {
+    are_in_step(one, other)
+  }
+
+  if dial.for_part(a.tuned, a.ticked[a.progress.done]) is some(taken) {
+    go_to_best_ignores_held_out_grades(taken.spelled_as_in(a.original), a.data, b.data)
+  }
+
+  if a.after_go_to_best() returns one and b.after_go_to_best() returns other {
+    rounding_ignores_held_out_grades(one, other)
+  }
+}
+
+spec fn are_in_step(a: Run, b: Run) -> Bool {
+  is_regraded(a.data, b.data)
+    and a.ticked == b.ticked
+    and a.progress == b.progress
+    and a.original == b.original
+    and a.tuned == b.tuned
+}
 
 // This is `round_each` as a recursion, by which a proof can compare two runs.
 spec fn trial_after(run: Run, parts: [Size], is_careful: Bool) -> Trial? {
