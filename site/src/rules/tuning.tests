@@ -137,7 +137,12 @@ const round_numbers: List<Number> =
   List.filled_by(100 * 15, i => Number.units(i % 100 * 10.pow(i / 100)))
 
 // This is the rule for rounding as someone would follow it by hand, typing each value in.
-fn rounded_by_hand(original: Formula, tuned: Formula, data: Dataset, is_careful: Bool) -> Formula {
+fn rounded_by_hand(
+  original: Formula,
+  tuned: Formula,
+  data: Dataset,
+  only_if_gaining: Bool,
+) -> Formula {
   var formula = copy tuned
   for part in original.constant_parts() {
     value = tuned.constant(part)
@@ -154,7 +159,7 @@ fn rounded_by_hand(original: Formula, tuned: Formula, data: Dataset, is_careful:
             data.features,
           )
         )
-        .filter(it => not (is_careful and falls_short(original, it, data)))
+        .filter(it => not (only_if_gaining and falls_short(original, it, data)))
         .min_by(
           it => (
             -Report(it, data.searches).tuning_mean,
@@ -165,8 +170,8 @@ fn rounded_by_hand(original: Formula, tuned: Formula, data: Dataset, is_careful:
       else formula
   }
 
-  if not is_careful and falls_short(original, formula, data) {
-    rounded_by_hand(original, tuned, data, is_careful: true)
+  if not only_if_gaining and falls_short(original, formula, data) {
+    rounded_by_hand(original, tuned, data, only_if_gaining: true)
   } else {
     formula
   }
@@ -177,7 +182,7 @@ fn expect_same_as_by_hand(formula: Formula, ticked: [Size], data: Dataset) {
   (tuned, did_fifth_change) = by_hand(formula, ticked, data)
   expect after_rounds(formula, ticked, data).tuned.parts.map(it => it.step)
     == tuned.parts.map(it => it.step)
-  expected = rounded_by_hand(formula, tuned, data, is_careful: false)
+  expected = rounded_by_hand(formula, tuned, data, only_if_gaining: false)
   expect run.tuned.parts.map(it => it.step) == expected.parts.map(it => it.step)
   expect run.may_gain_more() == did_fifth_change
 }

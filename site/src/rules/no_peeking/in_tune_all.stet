@@ -26,13 +26,14 @@ spec fn are_in_step(a: Run, b: Run) -> Bool {
 }
 
 // This is `round_each` as a recursion, by which a proof can compare two runs.
-spec fn trial_after(run: Run, parts: [Size], is_careful: Bool) -> Trial? {
+spec fn trial_after(run: Run, parts: [Size], only_if_worthwhile: Bool) -> Trial? {
   require every part in parts { run.is_changed(part) }
 
   last = parts.last() else return Trial { formula: run.tuned, report: run.after }
-  earlier = try trial_after(run, parts[..parts.size - 1], is_careful)
-  if run.round_one(earlier, last, is_careful) returns _ {
-    run.round_one(earlier, last, is_careful)
+  earlier = try trial_after(run, parts[..parts.size - 1], only_if_worthwhile)
+  if run.roundings_of(earlier.formula, last) returns _ {
+    choices = run.roundings_of(earlier.formula, last)
+    choices.first_where(it => not only_if_worthwhile or run.is_worthwhile(it.report)) else earlier
   } else {
     none
   }
@@ -51,44 +52,39 @@ proof fn rounding_ignores_held_out_grades(a: Run, b: Run) {
   }
 }
 
-proof fn each_is_rounded_alike(a: Run, b: Run, parts: [Size], is_careful: Bool) {
+proof fn each_is_rounded_alike(a: Run, b: Run, parts: [Size], only_if_worthwhile: Bool) {
   require are_in_step(a, b)
   require every part in parts { a.is_changed(part) }
-  claim if trial_after(a, parts, is_careful) is some(one)
-      and trial_after(b, parts, is_careful) is some(other) {
+  claim if trial_after(a, parts, only_if_worthwhile) is some(one)
+      and trial_after(b, parts, only_if_worthwhile) is some(other) {
     are_alike(one, other)
   }
 
   reports_agree(a.tuned, a.data, b.data)
   if parts.size > 0 {
     earlier = parts[..parts.size - 1]
-    each_is_rounded_alike(a, b, earlier, is_careful)
-    if trial_after(a, earlier, is_careful) is some(one)
-        and trial_after(b, earlier, is_careful) is some(other) {
-      one_is_rounded_alike(a, b, one, other, parts[parts.size - 1], is_careful)
+    each_is_rounded_alike(a, b, earlier, only_if_worthwhile)
+    if trial_after(a, earlier, only_if_worthwhile) is some(one) {
+      roundings_are_alike(a, b, one.formula, parts[parts.size - 1])
     }
   }
 }
 
-proof fn one_is_rounded_alike(
-  a: Run,
-  b: Run,
-  of_a: Trial,
-  of_b: Trial,
-  part: Size,
-  is_careful: Bool,
-) {
-  require are_in_step(a, b), are_alike(of_a, of_b), a.is_changed(part)
-  claim if a.round_one(of_a, part, is_careful) returns one
-      and b.round_one(of_b, part, is_careful) returns other {
-    are_alike(one, other)
+proof fn roundings_are_alike(a: Run, b: Run, formula: Formula, part: Size) {
+  require are_in_step(a, b), a.is_changed(part)
+  claim if a.roundings_of(formula, part) returns one
+      and b.roundings_of(formula, part) returns other {
+    one.size == other.size and every i in 0..one.size {
+      are_alike(one[i], other[i])
+        and a.is_worthwhile(one[i].report) == b.is_worthwhile(other[i].report)
+    }
   }
 
-  if a.round_one(of_a, part, is_careful) returns _
-      and b.round_one(of_b, part, is_careful) returns _
-      and round_values.around(of_a.formula.constant(part)) is [nearer, farther] {
-    is_tried_alike(a, b, of_a.formula, part, nearer)
-    is_tried_alike(a, b, of_a.formula, part, farther)
+  if a.roundings_of(formula, part) returns _
+      and b.roundings_of(formula, part) returns _
+      and round_values.around(formula.constant(part)) is [nearer, farther] {
+    is_tried_alike(a, b, formula, part, nearer)
+    is_tried_alike(a, b, formula, part, farther)
   }
 }
 
