@@ -30,10 +30,9 @@ pub type Run {
   // The figures that it shows are those of its two formulas.
   claim is_report_on(@before, @original, @data.searches)
   claim is_report_on(@after, @tuned, @data.searches)
-  // It never lowers the tuning mean, and never costs a result its score in any search.
-  claim @after.tuning_mean >= @before.tuning_mean
+  // It never costs a result its score in any search.
   claim @after.set_aside.size == @before.set_aside.size and @after.keeps_scores_of(@before)
-  // Whatever it proposes raises that mean.
+  // Whatever it proposes raises the tuning mean.
   claim @tuned == @original or @after.tuning_mean > @before.tuning_mean
   claim 1 <= @progress.round <= max_rounds and @progress.done <= @ticked.size
 
